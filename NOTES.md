@@ -1,0 +1,26 @@
+# Notes
+
+## Open questions
+SPEC.md names the game but not its rules. The library follows the rules of the Fédération
+Française de Tarot, and these are the places where the circle may play differently.
+- **How many play?** Three, four and five players are all accepted. With five, the first lead may
+  be in the called suit only if it is the called card itself. Some tables allow any lead.
+- **Are handfuls (poignées) and bids that lost part of a deal?** They aren't kept, since they don't
+  change which cards are legal. An announced slam is kept, since it gives the taker the first lead.
+- **Should cards have French initials?** They have English ones, as SPEC.md is in English. A code
+  doesn't depend on them.
+
+## Rules that must always hold
+1. A code gives back exactly the hands, dog, discard and played cards that it was made from.
+2. An illegal play never gets a code. The refusal names its trick and the duty that it broke.
+3. A legal deal is never refused.
+4. A card that was the only legal choice takes no space in the code.
+5. A code with one wrong letter, or two neighbors swapped, never shows some other deal.
+6. A code that has been shared means the same deal in every later version.
+7. No typed deal or code, however wrong, crashes the scoring program.
+
+## Other rules
+- A deal that the table could have annulled, for a bare 1 of trumps (petit sec), is accepted.
+- With five players, a taker who holds all four kings may still call a king, and play alone.
+- If a deal has several faults, the one reported is the first in the order of the game: the seats,
+  the cards dealt, the call, the discard, and then the tricks.
