@@ -1,0 +1,67 @@
+// The 78 cards of the French tarot deck, and how each is typed.
+
+// The trumps count as a suit, and the Excuse as a suit of one card.
+pub table Suit | size: Int | letter: Str {
+  spades       | 14        | "S"
+  hearts       | 14        | "H"
+  diamonds     | 14        | "D"
+  clubs        | 14        | "C"
+  trumps       | 21        | "T"
+  excuse       | 1         | "EX"
+}
+
+// Ranks begin at 1. In the four plain suits, 11 to 14 are the jack, knight, queen and king.
+pub data Card { suit: Suit, rank: Int } where 1 <= rank <= suit.size
+
+pub const jack = 11
+pub const knight = 12
+pub const queen = 13
+pub const king = 14
+
+// Every card, by suit and then by rank. Codes number the cards in this order, so it must never
+// change.
+pub const deck: List<Card> =
+  Suit.all.flat_map(suit => List.filled_by(suit.size, at => Card { suit, rank: at + 1 }))
+
+// Returns the cards in the deck's order.
+pub fn in_order(cards: [Card]) -> List<Card> {
+  cards.sorted_by(card => (Int(card.suit), card.rank))
+}
+
+pub fn Card.is_trump(self) -> Bool { @suit == :trumps }
+
+pub fn Card.is_excuse(self) -> Bool { @suit == :excuse }
+
+// Returns true for a spade, a heart, a diamond or a club.
+pub fn Card.is_plain(self) -> Bool { not @is_trump() and not @is_excuse() }
+
+// Returns true for the 1 of trumps, the 21 of trumps and the Excuse.
+pub fn Card.is_oudler(self) -> Bool { @is_excuse() or (@is_trump() and @rank is 1 | 21) }
+
+table plain_rank_name(rank: Int) -> Text {
+  cards.jack   => "J"
+  cards.knight => "N"
+  cards.queen  => "Q"
+  cards.king   => "K"
+  else         => "{rank}"
+}
+
+pub Card is Shown {
+  fn text(self) -> Text {
+    match @suit {
+      :spades | :hearts | :diamonds | :clubs => "{plain_rank_name(@rank)}{@suit.letter}"
+      :trumps => "{@suit.letter}{@rank}"
+      :excuse => @suit.letter
+    }
+  }
+}
+
+const names: List<Text> = deck.map(card => "{card}")
+
+// Returns the card with this name, such as "10H", "KS", "T21" or "EX", in either case.
+pub fn parse(word: [u8]) -> Card? {
+  deck[try names.find_where(name => name.bytes.equals_no_case_ascii(word))]
+}
+
+// Returns the cards' names, with spaces between them.
+pub fn listed(cards: [Card]) -> Text { cards.map(card => "{card}").join(" ") }
