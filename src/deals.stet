@@ -1,0 +1,189 @@
+// A deal, and the rules for all that happens before its first card is played.
+
+import ./cards { Card, deck }
+
+pub table Contract | label: Str     | takes_dog: Bool {
+  petite           | "petite"       | true
+  garde            | "garde"        | true
+  garde_sans       | "garde sans"   | false
+  garde_contre     | "garde contre" | false
+}
+
+// Players are numbered from 1, in the order of play. Nothing here is limited by its type, so that
+// a wrong deal from C is refused with a reason and doesn't stop the program.
+pub data Deal {
+  dealer: Int,
+  taker: Int,
+  contract: Contract,
+  // Whether the taker announced a slam, and so led to the first trick.
+  slam: Bool,
+  // The card that the taker called, if five played.
+  called: Card?,
+  // Each player's cards as they were dealt, before the taker picked up the dog.
+  hands: List<List<Card>>,
+  dog: List<Card>,
+  // This is empty if the contract leaves the dog alone.
+  discard: List<Card>,
+  // Every card in the order that it was played, one trick after another.
+  plays: List<Card>,
+}
+
+pub const min_players = 3
+pub const max_players = 5
+pub type PlayerCount = Int where min_players <= it <= max_players
+
+pub fn dog_size(players: PlayerCount) -> Size {
+  if players == 5 { 3 } else { 6 }
+}
+
+pub table hand_size(players: PlayerCount) -> Size {
+  3    => 24
+  4    => 18
+  else => 15
+}
+
+pub fn discard_size(players: PlayerCount, contract: Contract) -> Size {
+  if contract.takes_dog { dog_size(players) } else { 0 }
+}
+
+// Returns the same deal with its hands, dog and discard in the deck's order.
+pub fn Deal.tidied(self) -> Deal {
+  Deal {
+    ..self,
+    hands: @hands.map(hand => cards.in_order(hand)),
+    dog: cards.in_order(@dog),
+    discard: cards.in_order(@discard),
+  }
+}
+
+// Returns what a taker with this hand may call. With five players that's a king, or a queen for
+// a taker who holds every king, and so on down to the jacks. With fewer, it's only none.
+pub fn possible_calls(players: PlayerCount, hand: [Card]) -> List<Card?> {
+  if players < 5 { return [none] }
+
+  var lowest = cards.king
+  while lowest > cards.jack and hand.count(card => card.is_plain() and card.rank == lowest) == 4 {
+    lowest -= 1
+  }
+
+  deck.filter(card => card.is_plain() and card.rank >= lowest).map(card => some(card))
+}
+
+// Returns the taker's hand together with the dog, in the deck's order.
+pub fn with_dog(hand: [Card], dog: [Card]) -> List<Card> {
+  deck.filter(card => hand.has(card) or dog.has(card))
+}
+
+// What a taker may put aside: `plain_count` of the plain cards, and `trump_count` of the trumps.
+pub data DiscardOptions {
+  plain: List<Card>,
+  plain_count: Size,
+  trumps: List<Card>,
+  trump_count: Size,
+}
+
+// Kings and oudlers are never discarded, and trumps only when the other cards run out.
+pub fn discard_options(held: [Card], size: Size) -> DiscardOptions {
+  plain = held.filter(card => card.is_plain() and card.rank != cards.king)
+  trumps = held.filter(card => card.is_trump() and not card.is_oudler())
+  plain_count = min(size, plain.size)
+  DiscardOptions { plain, plain_count, trumps, trump_count: size - plain_count }
+}
+
+pub type Pile = hand(Int) | dog | discard
+
+pub data WrongSize { pile: Pile, size: Int, expected: Int }
+
+// What's wrong with a deal, other than an illegal play.
+pub type Fault =
+  | player_count(Int)
+  | no_such_player(Int)
+  | wrong_size(WrongSize)
+  | dealt_twice(Card)
+  | missing_call
+  | illegal_call(Card)
+  | discard_not_held(Card)
+  | discarded_twice(Card)
+  | king_or_oudler_discarded(Card)
+  | needless_trump_discarded(Card)
+  | unfinished(Int)  // This is the first trick that wasn't completed.
+
+pub Fault is Shown {
+  fn text(self) -> Text {
+    match self {
+      :player_count(count) => "tarot is for 3, 4 or 5 players, not {count}"
+      :no_such_player(player) => "there's no player {player}"
+      :wrong_size(wrong) => "{wrong.pile.title()} has {wrong.size.with_noun("card", "cards")}, and should have {wrong.expected}"
+      :dealt_twice(card) => "{card} was dealt twice"
+      :missing_call => "with five players, the taker has to call a card"
+      :illegal_call(card) => "the taker may not call {card}"
+      :discard_not_held(card) => "{card} was discarded, but isn't in the taker's hand or the dog"
+      :discarded_twice(card) => "{card} was discarded twice"
+      :king_or_oudler_discarded(card) => "{card} was discarded, but a king or an oudler may not be"
+      :needless_trump_discarded(card) => "{card} was discarded while a plain card could have been"
+      :unfinished(trick) => "the play stops before the end of trick {trick}"
+    }
+  }
+}
+
+fn Pile.title(self) -> Text {
+  match self {
+    :hand(player) => "hand {player}"
+    :dog => "the dog"
+    :discard => "the discard"
+  }
+}
+
+pub spec fn Deal.is_seated(self) -> Bool {
+  3 <= @hands.size <= 5 and 1 <= @dealer <= @hands.size and 1 <= @taker <= @hands.size
+}
+
+// Fails with the first fault in the seats, the cards dealt, the call or the discard.
+pub fn Deal.check_setup(self) fails Fault {
+  claim if succeeds { @is_seated() }
+
+  players = PlayerCount.of(@hands.size) else fail :player_count(@hands.size)
+  if not 1 <= @dealer <= players { fail :no_such_player(@dealer) }
+  if not 1 <= @taker <= players { fail :no_such_player(@taker) }
+
+  for at, hand in @hands { check_size(:hand(at + 1), hand, hand_size(players)) }
+  check_size(:dog, @dog, dog_size(players))
+  if first_repeat(@hands.join([]) + @dog) is some(card) { fail :dealt_twice(card) }
+
+  taker_hand = @hands[@taker - 1]
+  if not possible_calls(players, taker_hand).has(@called) {
+    fail if @called is some(card) { :illegal_call(card) } else { :missing_call }
+  }
+
+  check_size(:discard, @discard, discard_size(players, @contract))
+  check_discard(with_dog(taker_hand, @dog), @discard)
+}
+
+fn check_size(pile: Pile, contents: [Card], expected: Size) fails Fault {
+  if contents.size != expected {
+    fail :wrong_size(WrongSize { pile, size: contents.size, expected })
+  }
+}
+
+fn first_repeat(pile: [Card]) -> Card? {
+  for at, card in pile {
+    if pile[..at].has(card) { return card }
+  }
+
+  none
+}
+
+fn check_discard(held: [Card], discard: [Card]) fails Fault {
+  if first_repeat(discard) is some(card) { fail :discarded_twice(card) }
+
+  options = discard_options(held, discard.size)
+  for card in discard {
+    if not held.has(card) { fail :discard_not_held(card) }
+    if not options.plain.has(card) and not options.trumps.has(card) {
+      fail :king_or_oudler_discarded(card)
+    }
+  }
+
+  trumps = discard.filter(card => card.is_trump())
+  if trumps.get(options.trump_count) is some(card) { fail :needless_trump_discarded(card) }
+}
