@@ -134,7 +134,8 @@ fn Pile.title(self) -> Text {
   }
 }
 
-pub spec fn Deal.is_seated(self) -> Bool {
+// Returns true if three to five play, and the dealer and the taker are among them.
+pub fn Deal.is_seated(self) -> Bool {
   3 <= @hands.size <= 5 and 1 <= @dealer <= @hands.size and 1 <= @taker <= @hands.size
 }
 
