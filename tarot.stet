@@ -1,6 +1,48 @@
 // Packs a complete French tarot deal and its play into a short code of letters.
 
 import ./src/cards { Card }
+import ./src/codec
+import ./src/deals { Deal, Fault }
+import ./src/letters { BadCode }
+import ./src/number
+import ./src/play { IllegalPlay, Table }
+
+// Why a deal was given no code.
+pub type Refusal = bad_deal(Fault) | illegal_play(IllegalPlay)
+
+pub Refusal is Shown {
+  fn text(self) -> Text {
+    match self {
+      :bad_deal(fault) => "{fault}"
+      :illegal_play(offense) => "{offense}"
+    }
+  }
+}
+
+// Checks a deal and returns its code, in capitals. The order of the cards in a hand, the dog or the
+// discard doesn't matter.
+export fn encode_deal(deal: Deal) -> Text fails Refusal {
+  tidy = deal.tidied()
+  tidy.check_setup() catch fault { fail :bad_deal(fault) }
+  play.check(Table(tidy), tidy.plays) catch offense { fail :illegal_play(offense) }
+
+  // There can't be too many plays, since one from an empty hand is illegal.
+  players = tidy.hands.size
+  if tidy.plays.size < deals.play_count(players) {
+    fail :bad_deal(:unfinished(tidy.plays.size / players + 1))
+  }
+
+  letters.write(number.pack(codec.choices_of(tidy)))
+}
+
+// Returns the deal that a code stands for, with its hands, dog and discard in the deck's order.
+// Case, white space and hyphens in the code don't matter.
+export fn decode_deal(code: [u8]) -> Deal fails BadCode {
+  var rest = letters.read(code)
+  deal = codec.take_deal(edit rest)
+  if not rest.is_zero() { fail :too_long }
+  deal
+}
 
 // Returns a card's name as it is typed, such as "10H", "KS", "T21" or "EX".
 export fn card_name(card: Card) -> Text { "{card}" }

@@ -42,6 +42,8 @@ pub table hand_size(players: PlayerCount) -> Size {
   else => 15
 }
 
+pub fn play_count(players: PlayerCount) -> Size { players * hand_size(players) }
+
 pub fn discard_size(players: PlayerCount, contract: Contract) -> Size {
   if contract.takes_dog { dog_size(players) } else { 0 }
 }
