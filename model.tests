@@ -1,0 +1,111 @@
+// A plain tarot player for the tests. It's written from the rules, and calls none of the library's.
+
+import random { Rng }
+import ./src/cards { Card, Suit }
+import ./src/deals { Contract, Deal }
+import ./src/duties { Duty }
+
+// One turn of a game, with each card that the player held and the duty that it would have broken.
+pub data Turn { player: Int, options: List<(Card, Duty?)> }
+
+pub data Game { deal: Deal, turns: List<Turn> }
+
+// Deals and plays a game at random. Some decks are barely shuffled, and some have their kings and
+// queens together, which brings out long suits, trumps in the discard and the rarer calls.
+pub fn random_game(edit rng: Rng) -> Game {
+  players = 3 + rng.below(3)
+  dog_size = if players == 5 { 3 } else { 6 }
+  size = (78 - dog_size) / players
+  pack = shuffled_pack(edit rng)
+  hands = List.filled_by(players, at => copy pack[at * size..(at + 1) * size])
+  dog = copy pack[players * size..]
+
+  dealer = 1 + rng.below(players)
+  taker = 1 + rng.below(players)
+  contract = Contract.all[rng.below(4)]
+  slam = rng.below(4) == 0
+  called = if players == 5 { rng.choice(callable(hands[taker - 1])) } else { none }
+
+  var held = copy hands, discard = List<Card>()
+  if contract is :petite | :garde {
+    edit own = held[taker - 1]
+    own.extend(dog)
+    rng.shuffle(edit own)
+    plain = own.filter(card => card.suit is not :trumps | :excuse and card.rank < 14)
+    trumps = own.filter(card => card.suit == :trumps and 1 < card.rank < 21)
+    discard = copy (plain + trumps)[..dog_size]
+    own.retain(card => not discard.has(card))
+  }
+
+  var player = if slam { taker } else if dealer == players { 1 } else { dealer + 1 }
+  var plays = List<Card>(), turns = List<Turn>()
+  for _ in 0..size {
+    var asked: Suit? = none, best: Card? = none, winner = 0
+    for _ in 0..players {
+      barred = if plays.is_empty() { called } else { none }
+      hand = copy held[player - 1]
+      options = hand.map(card => (card, offense(hand, asked, best, barred, card)))
+      (card, _) = rng.choice(options.filter(option => option.1 is none)) else panic("no legal card")
+      turns.push(Turn { player, options })
+      plays.push(card)
+      held[player - 1].retain(other => other != card)
+
+      if card.suit != :excuse {
+        if asked is none { asked = card.suit }
+        if beats(card, best) { (best, winner) = (card, player) }
+      }
+
+      player = if player == players { 1 } else { player + 1 }
+    }
+
+    player = winner
+  }
+
+  Game { deal: Deal { dealer, taker, contract, slam, called, hands, dog, discard, plays }, turns }
+}
+
+fn shuffled_pack(edit rng: Rng) -> List<Card> {
+  var pack = [Card { suit: :excuse, rank: 1 }]
+    + List.filled_by(21, at => Card { suit: :trumps, rank: at + 1 })
+  for suit in [Suit.spades, :hearts, :diamonds, :clubs] {
+    for rank in 1..=14 { pack.push(Card { suit, rank }) }
+  }
+
+  style = rng.below(3)
+  if style == 1 { pack.sort_by(card => -card.rank) }
+  swaps = if style == 2 { 1000 } else { rng.below(20) }
+  for _ in 0..swaps { pack.swap(rng.below(78), rng.below(78)) }
+  cut = rng.below(78)
+  pack[cut..] + pack[..cut]
+}
+
+fn callable(hand: [Card]) -> List<Card> {
+  var calls = List<Card>()
+  for rank in [14, 13, 12, 11] {
+    four = [Suit.spades, :hearts, :diamonds, :clubs].map(suit => Card { suit, rank })
+    calls.extend(four)
+    if not four.all(card => hand.has(card)) { break }
+  }
+
+  calls
+}
+
+fn beats(card: Card, best: Card?) -> Bool {
+  other = best else return true
+  if card.suit == other.suit { card.rank > other.rank } else { card.suit == :trumps }
+}
+
+fn offense(hand: [Card], asked: Suit?, best: Card?, barred: Card?, card: Card) -> Duty? {
+  if barred?.suit == card.suit and barred != card { return :avoid_called_suit }
+  if asked is none or card.suit == :excuse { return none }
+
+  following = hand.filter(held => held.suit == asked)
+  trumps = hand.filter(held => held.suit == :trumps)
+  if asked != :trumps and not following.is_empty() {
+    return if following.has(card) { none } else { :follow_suit }
+  }
+
+  if not trumps.is_empty() and not trumps.has(card) { return :play_a_trump }
+  higher = trumps.filter(trump => beats(trump, best))
+  if not higher.is_empty() and not higher.has(card) { :overtrump } else { none }
+}

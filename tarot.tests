@@ -1,0 +1,101 @@
+import big { Nat }
+import random
+import ./model
+import ./src/deals
+import ./src/subsets
+
+fn same_cards(a: [Card], b: [Card]) -> Bool { a.size == b.size and Set.of(a) == Set.of(b) }
+
+test "a legal deal gets a code, which gives it back" (seed: Int) {
+  var rng = random.new(seed)
+  for _ in 0..10 {
+    deal = model.random_game(edit rng).deal
+    back = decode_deal(encode_deal(deal))
+    expect Deal { ..back, hands: deal.hands, dog: deal.dog, discard: deal.discard } == deal
+    expect same_cards(back.dog, deal.dog) and same_cards(back.discard, deal.discard)
+    expect back.hands.size == deal.hands.size
+    for at, hand in back.hands { expect same_cards(hand, deal.hands[at]) }
+  }
+}
+
+test "at every turn, each card is accepted or refused as the model says" (seed: Int) {
+  set_time_limit(120s)
+  var rng = random.new(seed)
+  game = model.random_game(edit rng)
+  players = game.deal.hands.size
+  for at, turn in game.turns[..game.turns.size - 1] {
+    (card, broken) = rng.choice(turn.options) else panic("the hand has a card")
+    deal = Deal { ..game.deal, plays: game.deal.plays[..at] + [card] }
+    expected = match broken {
+      some(duty) => Refusal.illegal_play(IllegalPlay {
+        trick: at / players + 1,
+        player: turn.player,
+        card,
+        duty,
+      })
+      none => :bad_deal(:unfinished((at + 1) / players + 1))
+    }
+
+    expect refusal_of(deal) == expected
+  }
+}
+
+fn refusal_of(deal: Deal) -> Refusal? {
+  _ = encode_deal(deal) catch refusal { return refusal }
+  none
+}
+
+test "a card takes just the space that its legal options need" (seed: Int) {
+  var rng = random.new(seed)
+  game = model.random_game(edit rng)
+  counts = codec.choices_of(game.deal.tidied())
+    .last_items(game.turns.size)
+    .map(choice => Int(choice.count))
+  expect counts == game.turns.map(turn => turn.options.count(option => option.1 is none))
+}
+
+test "a play that's a card short or a card over is refused" (seed: Int) {
+  var rng = random.new(seed)
+  deal = model.random_game(edit rng).deal
+  tricks = deal.hands[0].size
+  short = Deal { ..deal, plays: deal.plays[..deal.plays.size - 1] }
+  expect refusal_of(short) == :bad_deal(:unfinished(tricks))
+  expect encode_deal(Deal { ..deal, plays: deal.plays + [deal.dog[0]] }) fails :illegal_play(_)
+}
+
+test "a deal with a card changed is refused, or comes back as it was given" (
+  seed: Int,
+  card: Card,
+) {
+  var rng = random.new(seed)
+  var deal = model.random_game(edit rng).deal
+  match rng.below(4) {
+    0 => deal.hands[rng.below(3)][rng.below(15)] = card
+    1 => deal.called = card
+    2 => if not deal.discard.is_empty() { deal.discard[0] = card }
+    else => deal.plays.swap(rng.below(72), rng.below(72))
+  }
+
+  code = encode_deal(deal) catch _ { return }
+  expect decode_deal(code) == deal.tidied()
+}
+
+test "a number with more in it than a deal is refused" {
+  expect decode_deal(letters.write(Nat.from_u64(26).pow(95))) fails :too_long
+}
+
+test "no deal needs more letters than the reader accepts" {
+  // This allows every call and discard, and every card of the hand at each turn.
+  players: deals.PlayerCount = each(3, 4, 5)
+  size = deals.hand_size(players)
+  dog_size = deals.dog_size(players)
+  var counts: List<u64> = [3, 5, 5, 4, 2, 16, subsets.count(cards.deck, dog_size)]
+  counts.push(subsets.count(cards.deck[..size + dog_size], dog_size))
+  for hands_left in 1..=players {
+    counts.push(subsets.count(cards.deck[..hands_left * size], size))
+    for held in 1..=size { counts.push(u64(held)) }
+  }
+
+  largest = number.pack(counts.map(count => number.Choice { index: count - 1, count }))
+  expect letters.write(largest).size <= letters.max_letters
+}
