@@ -6,17 +6,24 @@ import ./src/deals { Deal, Fault }
 import ./src/letters { BadCode }
 import ./src/number
 import ./src/play { IllegalPlay, Table }
+import ./src/typed { Typo }
 
 // Why a deal was given no code.
-pub type Refusal = bad_deal(Fault) | illegal_play(IllegalPlay)
+pub type Refusal = unreadable(Typo) | bad_deal(Fault) | illegal_play(IllegalPlay)
 
 pub Refusal is Shown {
   fn text(self) -> Text {
     match self {
+      :unreadable(typo) => "{typo}"
       :bad_deal(fault) => "{fault}"
       :illegal_play(offense) => "{offense}"
     }
   }
+}
+
+// Reads a typed deal and its tricks, checks them, and returns their code.
+export fn encode(text: [u8]) -> Text fails Refusal {
+  encode_deal(typed.read(text) catch typo { fail :unreadable(typo) })
 }
 
 // Checks a deal and returns its code, in capitals. The order of the cards in a hand, the dog or the

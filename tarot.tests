@@ -18,6 +18,13 @@ test "a legal deal gets a code, which gives it back" (seed: Int) {
   }
 }
 
+test "a typed deal gets the same code" (seed: Int) {
+  var rng = random.new(seed)
+  deal = model.random_game(edit rng).deal
+  expect typed.read(typed.write(deal)) == deal
+  expect encode(typed.write(deal)) == encode_deal(deal)
+}
+
 test "at every turn, each card is accepted or refused as the model says" (seed: Int) {
   set_time_limit(120s)
   var rng = random.new(seed)

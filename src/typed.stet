@@ -1,0 +1,180 @@
+// Reads and writes a deal as it is typed, with a line such as "hand 2: 1S KH T21" for each part.
+// README.md describes the form. Whether the deal is legal is decided elsewhere.
+
+import ./cards { Card }
+import ./deals { Contract, Deal }
+
+// Why a text couldn't be read. Lines count from 1, and there's no number for one that's missing.
+pub data Typo { line: Int?, reason: Text }
+
+pub Typo is Shown {
+  fn text(self) -> Text {
+    if @line is some(line) { "line {line}: {@reason}" } else { @reason }
+  }
+}
+
+// What's wrong with the line that's being read.
+type BadLine { reason: Text }
+
+type TypedTrick { line: Int, plays: List<Card> }
+
+// What has been read so far.
+type Draft {
+  dealer: Int? = none,
+  taker: Int? = none,
+  contract: Contract? = none,
+  slam: Bool? = none,
+  called: Card? = none,
+  hands: List<List<Card>> = [],
+  dog: List<Card>? = none,
+  discard: List<Card>? = none,
+  tricks: List<TypedTrick> = [],
+}
+
+// Some editors begin a file with this.
+const byte_order_mark = "\u{feff}"
+
+// This takes bytes, so that a comment may be in any encoding.
+pub fn read(text: [u8]) -> Deal fails Typo {
+  var draft = Draft {}
+  for at, whole_line in (text.strip_prefix(byte_order_mark) else text).split('\n').list() {
+    content = whole_line.cut('#').0.trim()
+    if content.is_empty() { continue }
+    draft.add_line(at + 1, content) catch bad { fail Typo { line: at + 1, reason: bad.reason } }
+  }
+
+  draft.finish()
+}
+
+fn Draft.add_line(edit self, line: Int, content: [u8]) fails BadLine {
+  (before, after) = content.cut(':')
+  value = after else fail BadLine { reason: "there's no colon" }
+  label = normalized(before)
+  match label {
+    "dealer" => set_once(edit @dealer, read_player(value), label)
+    "taker" => set_once(edit @taker, read_player(value), label)
+    "contract" => set_once(edit @contract, read_contract(value), label)
+    "slam" => set_once(edit @slam, read_yes_or_no(value), label)
+    "called" => set_once(edit @called, read_card(value.trim()), label)
+    "dog" => set_once(edit @dog, read_cards(value), label)
+    "discard" => set_once(edit @discard, read_cards(value), label)
+    else => if label.starts_with("hand") {
+      check_next(label, "hand", @hands.size + 1)
+      @hands.push(read_cards(value))
+    } else if label.starts_with("trick") {
+      check_next(label, "trick", @tricks.size + 1)
+      @tricks.push(TypedTrick { line, plays: read_cards(value) })
+    } else {
+      fail BadLine { reason: "{quoted(before.trim())} isn't a part of a deal" }
+    }
+  }
+}
+
+fn Draft.finish(take self) -> Deal fails Typo {
+  dealer = @dealer else fail missing("dealer")
+  taker = @taker else fail missing("taker")
+  contract = @contract else fail missing("contract")
+  if @hands.is_empty() { fail missing("hand 1") }
+  dog = @dog else fail missing("dog")
+
+  // The last trick may be short, since play often stops at an illegal card.
+  for at, trick in @tricks {
+    is_last = at == @tricks.size - 1
+    size = trick.plays.size
+    if size > @hands.size or (size < @hands.size and not is_last) {
+      reason = "trick {at + 1} has {size.with_noun("card", "cards")}, for {@hands.size.with_noun("hand", "hands")}"
+      fail Typo { line: trick.line, reason }
+    }
+  }
+
+  Deal {
+    dealer,
+    taker,
+    contract,
+    slam: @slam else false,
+    called: @called,
+    hands: @hands,
+    dog,
+    discard: @discard else [],
+    plays: @tricks.flat_map(trick => trick.plays),
+  }
+}
+
+fn missing(label: Str) -> Typo {
+  Typo { line: none, reason: "there's no line for \"{label}\"" }
+}
+
+fn set_once<T: Owned>(edit slot: T?, take value: T, label: Str) fails BadLine {
+  if slot is not none { fail BadLine { reason: "\"{label}\" was already given" } }
+  slot = value
+}
+
+fn check_next(label: Str, kind: Str, next: Int) fails BadLine {
+  if label.trim_prefix(kind).trim().to_int() != next {
+    fail BadLine { reason: "the next {kind} should be \"{kind} {next}\"" }
+  }
+}
+
+fn read_player(value: [u8]) -> Int fails BadLine {
+  value.trim().to_int()
+    else fail BadLine { reason: "{quoted(value.trim())} isn't a player's number" }
+}
+
+fn read_contract(value: [u8]) -> Contract fails BadLine {
+  name = normalized(value)
+  if name == "prise" { return :petite }
+  Contract.all.first_where(contract => contract.label == name)
+    else fail BadLine { reason: "the contract should be petite, garde, garde sans or garde contre" }
+}
+
+fn read_yes_or_no(value: [u8]) -> Bool fails BadLine {
+  match normalized(value) {
+    "yes" => true
+    "no" => false
+    else => fail BadLine { reason: "this should say yes or no" }
+  }
+}
+
+fn read_card(word: [u8]) -> Card fails BadLine {
+  cards.parse(word) else fail BadLine { reason: "{quoted(word)} isn't a card" }
+}
+
+fn read_cards(value: [u8]) -> List<Card> fails BadLine {
+  value.replace(",", " ").words().map(word => read_card(word))
+}
+
+// Returns the words in lower case, with one space between them.
+fn normalized(words: [u8]) -> Text { words.utf8_lossy().lower_ascii().words().list().join(" ") }
+
+// Quotes the start of what was typed, without anything that could upset a terminal.
+fn quoted(typed: [u8]) -> Text {
+  var shown = ""
+  for c in typed.first_items(24).utf8_lossy().chars {
+    shown.push_char(if c.is_unsafe_to_print() { '?' } else { c })
+  }
+
+  "\"{shown}\""
+}
+
+// Returns the lines for all that comes before the play.
+fn write_setup(deal: Deal) -> Text {
+  var text = "dealer: {deal.dealer}\ntaker: {deal.taker}\ncontract: {deal.contract.label}\n"
+  if deal.slam { text.add("slam: yes\n") }
+  if deal.called is some(card) { text.add("called: {card}\n") }
+  for at, hand in deal.hands { text.add("hand {at + 1}: {cards.listed(hand)}\n") }
+  text.add("dog: {cards.listed(deal.dog)}\n")
+  if not deal.discard.is_empty() { text.add("discard: {cards.listed(deal.discard)}\n") }
+  text
+}
+
+// Returns the text that `read` turns into this deal.
+pub fn write(deal: Deal) -> Text {
+  require deal.is_seated()
+
+  var text = write_setup(deal)
+  for at, trick in deal.plays.chunks(deal.hands.size).list() {
+    text.add("trick {at + 1}: {cards.listed(trick)}\n")
+  }
+
+  text
+}

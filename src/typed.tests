@@ -1,0 +1,75 @@
+import ./samples { card, pile }
+
+// This is readable, though far from legal.
+const sample = """
+  dealer: 3
+  taker: 1
+  contract: garde sans
+  slam: yes
+  called: KH
+  hand 1: 1S 2S
+  hand 2: 10H EX
+  dog: T21
+  discard: ND
+  trick 1: 1S 10H
+  trick 2: 2S
+
+  """
+
+test "each part of a deal is read, and written back" {
+  deal = read(sample)
+  expect deal == Deal {
+    dealer: 3,
+    taker: 1,
+    contract: :garde_sans,
+    slam: true,
+    called: card("KH"),
+    hands: [pile("1S 2S"), pile("10H EX")],
+    dog: pile("T21"),
+    discard: pile("ND"),
+    plays: pile("1S 10H 2S"),
+  }
+
+  expect write_setup(deal) == sample.cut_text("trick").0
+}
+
+test "case, spacing, commas, comments and line endings don't matter" {
+  loose = sample.upper_ascii()
+    .replace(":", " :\t")
+    .replace("1S ", "1S,")
+    .replace("HAND ", "hand")
+    .replace("\n", " # a: b\r\n\r\n")
+    .replace("GARDE", "Garde  ")
+  expect read(concat(["\u{feff}", loose, "# Andr", [0xe9]])) == read(sample)
+}
+
+test "a petite is also called a prise, and no slam needs no line" {
+  expect read(sample.replace("garde sans", "prise")).contract == :petite
+  expect not read(sample.replace("slam: yes", each("", "slam: no"))).slam
+}
+
+fn complaint(old_text: Str, new_text: Str) -> Text {
+  _ = read(sample.replace(old_text, new_text)) catch typo { return "{typo}" }
+  "fine"
+}
+
+test complaint {
+  "dealer: 3", "dealer 3"      => "line 1: there's no colon"
+  "dealer: 3", "dealer: Anne"  => `line 1: "Anne" isn't a player's number`
+  "dealer: 3", "donneur: 3"    => `line 1: "donneur" isn't a part of a deal`
+  "dealer: 3", "taker: 3"      => `line 2: "taker" was already given`
+  "dealer: 3", ""              => `there's no line for "dealer"`
+  "taker: 1", ""               => `there's no line for "taker"`
+  "contract", "#"              => `there's no line for "contract"`
+  "hand", "#"                  => `there's no line for "hand 1"`
+  "dog", "#"                   => `there's no line for "dog"`
+  "garde sans", "pousse"       => "line 3: the contract should be petite, garde, garde sans or garde contre"
+  "yes", "oui"                 => "line 4: this should say yes or no"
+  "KH", "KH KS"                => `line 5: "KH KS" isn't a card`
+  "hand 2", "hand 3"           => `line 7: the next hand should be "hand 2"`
+  "T21", "T22"                 => `line 8: "T22" isn't a card`
+  "T21", "\u{1b}[2J"           => `line 8: "?[2J" isn't a card`
+  "trick 2", "trick 1"         => `line 11: the next trick should be "trick 2"`
+  "1S 10H", "1S"               => "line 10: trick 1 has 1 card, for 2 hands"
+  "trick 2:", "trick 2: 3S 4S" => "line 11: trick 2 has 3 cards, for 2 hands"
+}
