@@ -6,6 +6,7 @@ import ./src/deals { Deal, Fault }
 import ./src/letters { BadCode }
 import ./src/number
 import ./src/play { IllegalPlay, Table }
+import ./src/replay { Replay }
 import ./src/typed { Typo }
 
 // Why a deal was given no code.
@@ -26,6 +27,10 @@ export fn encode(text: [u8]) -> Text fails Refusal {
   encode_deal(typed.read(text) catch typo { fail :unreadable(typo) })
 }
 
+// Returns the hands and the play that a code stands for. Case, white space and hyphens in the code
+// don't matter.
+export fn decode(code: [u8]) -> Replay fails BadCode { replay.of(decode_deal(code)) }
+
 // Checks a deal and returns its code, in capitals. The order of the cards in a hand, the dog or the
 // discard doesn't matter.
 export fn encode_deal(deal: Deal) -> Text fails Refusal {
@@ -42,9 +47,7 @@ export fn encode_deal(deal: Deal) -> Text fails Refusal {
   letters.write(number.pack(codec.choices_of(tidy)))
 }
 
-// Returns the deal that a code stands for, with its hands, dog and discard in the deck's order.
-// Case, white space and hyphens in the code don't matter.
-export fn decode_deal(code: [u8]) -> Deal fails BadCode {
+fn decode_deal(code: [u8]) -> Deal fails BadCode {
   var rest = letters.read(code)
   deal = codec.take_deal(edit rest)
   if not rest.is_zero() { fail :too_long }

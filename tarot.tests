@@ -25,6 +25,25 @@ test "a typed deal gets the same code" (seed: Int) {
   expect encode(typed.write(deal)) == encode_deal(deal)
 }
 
+test "the replay says who played each card, and whether it was forced" (seed: Int) {
+  var rng = random.new(seed)
+  game = model.random_game(edit rng)
+  code = encode_deal(game.deal)
+  shown = decode(code)
+  expect encode(shown.typed) == code
+
+  plays = shown.tricks.flat_map(trick => trick.plays)
+  expect plays.map(played => played.card) == game.deal.plays
+  for at, turn in game.turns {
+    expect plays[at].player == turn.player
+    expect plays[at].was_forced == (turn.options.count(option => option.1 is none) == 1)
+  }
+
+  for at in 1..shown.tricks.size {
+    expect shown.tricks[at - 1].winner == shown.tricks[at].plays[0].player
+  }
+}
+
 test "at every turn, each card is accepted or refused as the model says" (seed: Int) {
   set_time_limit(120s)
   var rng = random.new(seed)

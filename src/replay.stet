@@ -1,0 +1,115 @@
+// Retells a legal deal, trick by trick.
+
+import ./cards { Card }
+import ./deals { Deal }
+import ./play { Table }
+import ./typed
+
+// One card of a trick. It was forced if no other card was legal.
+pub data Play { player: Int, card: Card, was_forced: Bool }
+
+// The plays are in order, so the first is the lead.
+pub data Trick { plays: List<Play>, winner: Int }
+
+pub data Replay {
+  // The hands, the dog and the discard are in the deck's order.
+  deal: Deal,
+  // The player who held the called card, or none if the taker played alone.
+  partner: Int?,
+  tricks: List<Trick>,
+  // The hands and the play, laid out for a person to read.
+  text: Text,
+  // The deal as it would be typed, which encodes to the same code.
+  typed: Text,
+}
+
+pub fn of(take deal: Deal) -> Replay {
+  require deal.is_seated()
+  claim result.deal == old deal
+
+  partner = partner_of(deal)
+  tricks = tricks_of(deal, partner)
+  text = "{opening(deal, partner)}\n{hand_lines(deal)}\n{trick_lines(tricks, deal.hands.size)}"
+  as_typed = typed.write(deal)
+  Replay { deal, partner, tricks, text, typed: as_typed }
+}
+
+fn partner_of(deal: Deal) -> Int? {
+  called = try deal.called
+  holder = 1 + try deal.hands.find_where(hand => hand.has(called))
+  if holder == deal.taker { none } else { holder }
+}
+
+fn tricks_of(deal: Deal, partner: Int?) -> List<Trick> {
+  require deal.is_seated()
+
+  var tricks = List<Trick>(), table = Table(deal)
+  for trick in deal.plays.chunks(deal.hands.size) {
+    var plays = List<Play>()
+    for card in trick {
+      plays.push(Play { player: table.seat() + 1, card, was_forced: table.legal_cards().size == 1 })
+      table = table.after(card)
+    }
+
+    tricks.push(Trick { plays, winner: table.leader + 1 })
+  }
+
+  award_excuse(edit tricks, deal.taker, partner)
+  tricks
+}
+
+// The Excuse wins the last trick if it's led by a side that has won all the others.
+fn award_excuse(edit tricks: [Trick], taker: Int, partner: Int?) {
+  last = tricks.size - 1
+  lead = tricks[last].plays[0]
+  leads_for_taker = lead.player == taker or lead.player == partner
+  is_slam = tricks[..last].all(
+    trick => (trick.winner == taker or trick.winner == partner) == leads_for_taker
+  )
+  if lead.card.is_excuse() and is_slam { tricks[last].winner = lead.player }
+}
+
+fn opening(deal: Deal, partner: Int?) -> Text {
+  slam = if deal.slam { ", and announced a slam" } else { "" }
+  var text = "Player {deal.dealer} dealt. Player {deal.taker} took a {deal.contract.label}{slam}.\n"
+  if deal.called is some(card) {
+    outcome = if partner is some(player) { "with player {player}" } else { "alone" }
+    text.add("The taker called {card}, and played {outcome}.\n")
+  }
+
+  text
+}
+
+const column_width = 10
+
+fn hand_lines(deal: Deal) -> Text {
+  var text = ""
+  for at, hand in deal.hands { text.add(row(["Player {at + 1}", by_suit(hand)])) }
+  text.add(row(["Dog", by_suit(deal.dog)]))
+  if not deal.discard.is_empty() { text.add(row(["Discard", by_suit(deal.discard)])) }
+  text
+}
+
+fn by_suit(pile: [Card]) -> Text {
+  pile.chunks_by(card => card.suit).map(suit => cards.listed(suit)).join(" | ")
+}
+
+fn trick_lines(tricks: [Trick], players: Size) -> Text {
+  var text = row(["Trick"] + List.filled_by(players, at => "Player {at + 1}") + ["Won by"])
+  for at, trick in tricks {
+    cells = trick.plays.sorted_by(played => played.player).map(played => cell(played, trick))
+    text.add(row(["{at + 1}"] + cells + ["player {trick.winner}"]))
+  }
+
+  text + "\n> led    * the only legal card\n"
+}
+
+fn cell(played: Play, trick: Trick) -> Text {
+  before = if played == trick.plays.first() { ">" } else { " " }
+  after = if played.was_forced { "*" } else { "" }
+  "{before}{played.card}{after}"
+}
+
+fn row(cells: [Text]) -> Text {
+  "{cells.map(each => each.pad_end(column_width)).join("").trim_end()}\n"
+}
