@@ -54,5 +54,11 @@ fn decode_deal(code: [u8]) -> Deal fails BadCode {
   deal
 }
 
+// Returns the reason in words, such as "trick 3: player 2 played 9D, but had to follow suit".
+export fn refusal_message(refusal: Refusal) -> Text { "{refusal}" }
+
+// Returns the reason in words, such as "the code has a wrong, missing or extra letter".
+export fn bad_code_message(problem: BadCode) -> Text { "{problem}" }
+
 // Returns a card's name as it is typed, such as "10H", "KS", "T21" or "EX".
 export fn card_name(card: Card) -> Text { "{card}" }

@@ -1,0 +1,86 @@
+// A small command that calls the library, as the club's scoring program would.
+#include <stdio.h>
+#include <stdlib.h>
+#include <string.h>
+#include "tarot.h"
+
+enum { DONE, REFUSED, TROUBLE };
+
+static const char usage[] =
+  "usage: dealcode encode < DEAL   prints the code of a typed deal\n"
+  "       dealcode replay CODE     prints the hands and the play\n"
+  "       dealcode typed CODE      prints the deal as it would be typed\n";
+
+// The library's texts have a size, and no zero byte at the end.
+static void put(tarot_Text text, FILE *stream) { fwrite(text.data, 1, text.size, stream); }
+
+static int refuse(tarot_Text message) {
+  put(message, stderr);
+  fputc('\n', stderr);
+  tarot_drop_Text(&message);
+  return REFUSED;
+}
+
+// Returns all of standard input, for the caller to free, or NULL if it can't be read.
+static uint8_t *read_input(size_t *size) {
+  uint8_t *data = NULL;
+  *size = 0;
+  for (size_t capacity = 4096;; capacity *= 2) {
+    uint8_t *larger = realloc(data, capacity);
+    if (!larger) break;
+    data = larger;
+    *size += fread(data + *size, 1, capacity - *size, stdin);
+    if (ferror(stdin)) break;
+    if (*size < capacity) return data;
+  }
+  free(data);
+  return NULL;
+}
+
+static int encode(void) {
+  size_t size;
+  uint8_t *input = read_input(&size);
+  if (!input) {
+    perror("can't read the deal");
+    return TROUBLE;
+  }
+
+  tarot_TextOrRefusal code = tarot_encode((tarot_Bytes){input, size});
+  free(input);
+  if (code.kind == tarot_TextOrRefusal_failed) {
+    tarot_Text message = tarot_refusal_message(&code.failed);
+    tarot_drop_Refusal(&code.failed);
+    return refuse(message);
+  }
+
+  put(code.ok, stdout);
+  putchar('\n');
+  tarot_drop_Text(&code.ok);
+  return DONE;
+}
+
+static int decode(const char *code, bool as_typed) {
+  tarot_ReplayOrBadCode replay = tarot_decode((tarot_Bytes){(const uint8_t *)code, strlen(code)});
+  if (replay.kind == tarot_ReplayOrBadCode_failed) return refuse(tarot_bad_code_message(&replay.failed));
+
+  put(as_typed ? replay.ok.typed : replay.ok.text, stdout);
+  tarot_drop_Replay(&replay.ok);
+  return DONE;
+}
+
+static int run(int argc, char **argv) {
+  if (argc == 2 && strcmp(argv[1], "encode") == 0) return encode();
+  if (argc == 3 && strcmp(argv[1], "replay") == 0) return decode(argv[2], false);
+  if (argc == 3 && strcmp(argv[1], "typed") == 0) return decode(argv[2], true);
+  fputs(usage, stderr);
+  return TROUBLE;
+}
+
+int main(int argc, char **argv) {
+  int status = run(argc, argv);
+  if (fflush(stdout) != 0 || ferror(stdout)) {
+    perror("can't write the result");
+    return TROUBLE;
+  }
+  return status;
+}

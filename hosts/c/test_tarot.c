@@ -1,0 +1,81 @@
+// Tests the library's structs and calls from C. Its argument is the code of examples/four.txt.
+#include <stdio.h>
+#include <stdlib.h>
+#include <string.h>
+#include "tarot.h"
+
+#define EXPECT(condition) \
+  ((condition) ? (void)0 : (fprintf(stderr, "line %d failed: %s\n", __LINE__, #condition), exit(1)))
+
+static tarot_Bytes bytes(const char *text) { return (tarot_Bytes){(const uint8_t *)text, strlen(text)}; }
+
+// Frees the text, and returns whether it was the expected one.
+static bool was(tarot_Text text, const char *expected) {
+  bool is_same = text.size == strlen(expected) && memcmp(text.data, expected, text.size) == 0;
+  tarot_drop_Text(&text);
+  return is_same;
+}
+
+static void test_replay(const tarot_Replay *replay) {
+  const tarot_Deal *deal = &replay->deal;
+  EXPECT(deal->dealer == 1 && deal->taker == 3 && deal->contract == tarot_Contract_garde);
+  EXPECT(deal->hands.size == 4 && deal->discard.size == 6 && !replay->partner.is_some);
+  EXPECT(was(tarot_card_name(&deal->hands.data[1].data[17]), "T21"));
+
+  int64_t won_by_taker = 0;
+  for (size_t i = 0; i < replay->tricks.size; i++) won_by_taker += replay->tricks.data[i].winner == deal->taker;
+  EXPECT(replay->tricks.size == 18 && won_by_taker == 7);
+}
+
+// Encodes the deal with one play replaced, from an array of our own.
+static tarot_TextOrRefusal encode_with(tarot_Deal deal, size_t at, tarot_Card card) {
+  tarot_Card plays[72];
+  memcpy(plays, deal.plays.data, sizeof plays);
+  plays[at] = card;
+  deal.plays = (tarot_CardList){plays, 72, 0};
+  return tarot_encode_deal(&deal);
+}
+
+static void test_plays(const tarot_Deal *deal, const char *code) {
+  tarot_TextOrRefusal same = encode_with(*deal, 1, (tarot_Card){.suit = tarot_Suit_trumps, .rank = 8});
+  EXPECT(same.kind == tarot_TextOrRefusal_ok && was(same.ok, code));
+
+  tarot_TextOrRefusal low = encode_with(*deal, 1, (tarot_Card){.suit = tarot_Suit_trumps, .rank = 4});
+  EXPECT(low.kind == tarot_TextOrRefusal_failed && low.failed.kind == tarot_Refusal_illegal_play);
+  tarot_IllegalPlay play = low.failed.illegal_play;
+  EXPECT(play.trick == 1 && play.player == 3 && play.duty == tarot_Duty_overtrump);
+  EXPECT(was(tarot_refusal_message(&low.failed), "trick 1: player 3 played T4, but had to play a higher trump"));
+  tarot_drop_Refusal(&low.failed);
+
+  // A struct that isn't a card stops the call, and only tarot_TRY lets the program carry on.
+  tarot_Heap heap = {0};
+  tarot_Card impossible = {.suit = tarot_Suit_trumps, .rank = 22};
+  EXPECT(tarot_TRY(&heap, encode_with(*deal, 1, impossible)) != tarot_RETURNED);
+  tarot_free_heap(&heap);
+}
+
+static void test_bad_input(void) {
+  tarot_TextOrRefusal typo = tarot_encode(bytes("dealer: 1\ndog: \xff"));
+  EXPECT(typo.kind == tarot_TextOrRefusal_failed && typo.failed.kind == tarot_Refusal_unreadable);
+  EXPECT(typo.failed.unreadable.line.is_some && typo.failed.unreadable.line.value == 2);
+  tarot_drop_Refusal(&typo.failed);
+
+  tarot_TextOrRefusal empty = tarot_encode_deal(&(tarot_Deal){0});
+  EXPECT(empty.kind == tarot_TextOrRefusal_failed && empty.failed.kind == tarot_Refusal_bad_deal);
+  EXPECT(was(tarot_refusal_message(&empty.failed), "tarot is for 3, 4 or 5 players, not 0"));
+  tarot_drop_Refusal(&empty.failed);
+
+  tarot_ReplayOrBadCode bad = tarot_decode(bytes("AB3"));
+  EXPECT(bad.kind == tarot_ReplayOrBadCode_failed && bad.failed.kind == tarot_BadCode_not_a_letter);
+  EXPECT(was(tarot_bad_code_message(&bad.failed), "character 3 of the code isn't a letter from A to Z"));
+}
+
+int main(int argc, char **argv) {
+  EXPECT(argc == 2);
+  tarot_ReplayOrBadCode replay = tarot_decode(bytes(argv[1]));
+  EXPECT(replay.kind == tarot_ReplayOrBadCode_ok);
+  test_replay(&replay.ok);
+  test_plays(&replay.ok.deal, argv[1]);
+  tarot_drop_Replay(&replay.ok);
+  test_bad_input();
+}

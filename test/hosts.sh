@@ -1,0 +1,39 @@
+#!/bin/sh
+# Builds the library for C, and runs the C tests and the dealcode command.
+set -eu
+
+stet build --lib c tarot.stet -o dist/c
+for program in dealcode test_tarot; do
+  cc -O2 -Wall -Wextra -iquote dist/c hosts/c/$program.c dist/c/tarot_rt.c dist/c/libtarot.a -pthread -o dist/$program
+done
+
+dist/test_tarot "$(dist/dealcode encode < examples/four.txt)"
+
+for deal in examples/*.txt; do
+  code=$(dist/dealcode encode < "$deal")
+  test "$(dist/dealcode typed "$code")" = "$(grep -v '^#' "$deal")"
+  dist/dealcode replay "$code" | grep '^Trick  *Player 1' > /dev/null
+done
+
+# Expects dealcode, with the arguments after the first, to exit with 1 and print just that message.
+refused() {
+  expected=$1
+  shift
+  status=0
+  printed=$(dist/dealcode "$@" 2>&1) || status=$?
+  if [ "$status" != 1 ] || [ "$printed" != "$expected" ]; then
+    echo "expected \"$expected\", but got \"$printed\" and status $status"
+    exit 1
+  fi
+}
+
+sed 's/^trick 3: 6S 1S/trick 3: 6S T5/' examples/four.txt |
+  refused "trick 3: player 1 played T5, but had to follow suit" encode
+refused "the code has a wrong, missing or extra letter" replay TAROT
+
+# Input that's far larger than any deal.
+refused "the code is too long to be a deal" replay "$(head -c 100000 /dev/zero | tr '\0' Z)"
+{ sed '/^dog/d' examples/four.txt; printf 'dog: '; yes EX | head -n 1000000 | tr '\n' ' '; } |
+  refused "the dog has 1,000,000 cards, and should have 6" encode
+{ cat examples/four.txt; seq 19 200000 | sed 's/.*/trick &: 1S 2S 3S 4S/'; } |
+  refused "trick 19: player 2 played 1S, but had to play a card from their own hand" encode
