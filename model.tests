@@ -10,8 +10,8 @@ pub data Turn { player: Int, options: List<(Card, Duty?)> }
 
 pub data Game { deal: Deal, turns: List<Turn> }
 
-// Deals and plays a game at random. Some decks are barely shuffled, and some have their kings and
-// queens together, which brings out long suits, trumps in the discard and the rarer calls.
+// Deals and plays a game at random. Some decks are barely shuffled, and some have their court
+// cards together, which brings out long suits, trumps in the discard and the rarer calls.
 pub fn random_game(edit rng: Rng) -> Game {
   players = 3 + rng.below(3)
   dog_size = if players == 5 { 3 } else { 6 }
@@ -72,10 +72,10 @@ fn shuffled_pack(edit rng: Rng) -> List<Card> {
   }
 
   style = rng.below(3)
-  if style == 1 { pack.sort_by(card => -card.rank) }
-  swaps = if style == 2 { 1000 } else { rng.below(20) }
+  if style == 1 { pack.sort_by(card => (card.suit == :trumps, -card.rank)) }
+  swaps = if style == 2 { 1000 } else { [0, 2, 20][rng.below(3)] }
   for _ in 0..swaps { pack.swap(rng.below(78), rng.below(78)) }
-  cut = rng.below(78)
+  cut = if rng.below(2) == 0 { 0 } else { rng.below(78) }
   pack[cut..] + pack[..cut]
 }
 

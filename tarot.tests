@@ -1,8 +1,35 @@
 import big { Nat }
+import crc
 import random
 import ./model
 import ./src/deals
 import ./src/subsets
+
+const three: [u8] = embed "examples/three.txt"
+const four: [u8] = embed "examples/four.txt"
+const five: [u8] = embed "examples/five.txt"
+const five_replay: [u8] = embed "test/golden/five.replay"
+
+// If either of the next two tests fails, codes that were shared have changed their meaning.
+// These three codes were worked out by a separate program.
+test "the sample deals keep their codes" {
+  expect encode(three) == "DAHSWPOETMXTUNDVXHMMEXPBXTOVAJJOGEQLRIOLHEUTIUDHCSGTLCIPGNQCOEVB"
+  expect encode(four) == "CHLSNCJSTJNJXFEXHWEOFROMNWYPPTXMFLXBDFPKRTXZKXLFUYHLCYCGBIUSJEZISEO"
+  expect encode(five) == "LTUSKRTWGGXFYZKWAHMIIAKZHSUPKUEPCWCNQKJORKZPJAOTTNYDKCFIJYWGLBGZFQGRS"
+}
+
+test "deals with rare calls and discards keep their codes" {
+  var rng = random.new(1)
+  played = List.filled_by(2000, _ => model.random_game(edit rng).deal)
+  expect played.any(deal => deal.discard.any(card => card.is_trump()))
+  expect played.any(deal => deal.called is some(card) and card.rank == cards.jack)
+  expect crc.crc32(0, played.map(deal => encode_deal(deal)).join(" ")) == 3_984_106_449
+}
+
+test "the replay is laid out for reading" {
+  shown = decode("LTUSKRTWGGXFYZKWAHMIIAKZHSUPKUEPCWCNQKJORKZPJAOTTNYDKCFIJYWGLBGZFQGRS")
+  expect shown.text.bytes == five_replay
+}
 
 fn same_cards(a: [Card], b: [Card]) -> Bool { a.size == b.size and Set.of(a) == Set.of(b) }
 
