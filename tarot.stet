@@ -29,11 +29,19 @@ export fn encode(text: [u8]) -> Text fails Refusal {
 
 // Returns the hands and the play that a code stands for. Case, white space and hyphens in the code
 // don't matter.
-export fn decode(code: [u8]) -> Replay fails BadCode { replay.of(decode_deal(code)) }
+export fn decode(code: [u8]) -> Replay fails BadCode {
+  claim every original: Deal {
+    if is_code_of(code, original) { succeeds and result.deal == original }
+  }
+
+  replay.of(decode_deal(code))
+}
 
 // Checks a deal and returns its code, in capitals. The order of the cards in a hand, the dog or the
 // discard doesn't matter.
 export fn encode_deal(deal: Deal) -> Text fails Refusal {
+  claim if succeeds { is_code_of(result, deal.tidied()) }
+
   tidy = deal.tidied()
   tidy.check_setup() catch fault { fail :bad_deal(fault) }
   play.check(Table(tidy), tidy.plays) catch offense { fail :illegal_play(offense) }
@@ -48,8 +56,19 @@ export fn encode_deal(deal: Deal) -> Text fails Refusal {
 }
 
 fn decode_deal(code: [u8]) -> Deal fails BadCode {
+  claim every original: Deal {
+    if is_code_of(code, original) { succeeds and result == original }
+  }
+
   var rest = letters.read(code)
+  spec whole = rest.value()
   deal = codec.take_deal(edit rest)
+  prove every original: Deal {
+    if codec.spells(whole, original, 0) { original == deal and rest.is_zero() }
+  } by {
+    codec.spells_one_deal(whole, original, 0, deal, rest.value())
+  }
+
   if not rest.is_zero() { fail :too_long }
   deal
 }
@@ -62,3 +81,19 @@ export fn bad_code_message(problem: BadCode) -> Text { "{problem}" }
 
 // Returns a card's name as it is typed, such as "10H", "KS", "T21" or "EX".
 export fn card_name(card: Card) -> Text { "{card}" }
+
+spec fn is_code_of(code: [u8], deal: Deal) -> Bool {
+  value = letters.base_26(code) / letters.check_prime
+  letters.is_code_for(code, value) and codec.spells(value, deal, 0)
+}
+
+// Decoding restores every hand, the dog, the discard and every played card.
+pub proof fn decoding_restores_the_deal(deal: Deal) {
+  claim if encode_deal(deal) returns code {
+    if decode(code) returns shown { shown.deal == deal.tidied() }
+  }
+
+  claim if encode_deal(deal) returns code {
+    if decode(code) fails { false }
+  }
+}

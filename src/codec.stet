@@ -5,6 +5,8 @@
 // Codes that were shared have to keep their meaning, so that order must never change, and nor may
 // the options for any choice.
 
+part codec_proof
+
 import big { Nat }
 import ./cards { Card, deck }
 import ./deals { Contract, Deal, PlayerCount }
@@ -14,16 +16,24 @@ import ./subsets
 
 // Returns the choices that made a deal, which has to be tidied and legal.
 pub fn choices_of(deal: Deal) -> List<Choice> {
-  require deal.is_seated()
+  require deal.is_complete()
+  claim spells(number.packed(result), deal, 0)
 
-  bidding_choices(deal)
-    + dealing_choices(deal)
-    + taker_choices(deal)
-    + play_choices(Table(deal), deal.plays)
+  bidding = bidding_choices(deal)
+  dealing = dealing_choices(deal)
+  taking = taker_choices(deal)
+  playing = play_choices(Table(deal), deal.plays)
+  proof plays_come_back(Table(deal), deal.plays, playing, [])
+  proof taking_comes_back(deal, taking, playing)
+  proof dealing_comes_back(deal, dealing, taking + playing)
+  proof bidding_comes_back(deal, bidding, dealing + (taking + playing))
+  bidding + (dealing + (taking + playing))
 }
 
 // Takes a deal's choices from the number. Every number begins with those of some legal deal.
 pub fn take_deal(edit rest: Nat) -> Deal {
+  claim spells(old rest.value(), result, rest.value())
+
   players: PlayerCount = deals.min_players + take_index(edit rest, 3)
   dealer = 1 + take_index(edit rest, players)
   taker = 1 + take_index(edit rest, players)
@@ -44,6 +54,9 @@ pub fn take_deal(edit rest: Nat) -> Deal {
 }
 
 fn bidding_choices(deal: Deal) -> List<Choice> {
+  require deal.is_seated()
+  claim numbers_bidding(result, deal)
+
   players = deal.hands.size
   [
     option(players - deals.min_players, 3),
@@ -55,12 +68,18 @@ fn bidding_choices(deal: Deal) -> List<Choice> {
 }
 
 fn dealing_choices(deal: Deal) -> List<Choice> {
+  claim numbers_dealing(result, deal)
+
   [subsets.choice_of(deck, deal.dog)] + hand_choices(without(deck, deal.dog), deal.hands)
 }
 
 fn hand_choices(pool: [Card], hands: [List<Card>]) -> List<Choice> {
+  claim numbers_hands(result, pool, hands)
+
   var choices = List<Choice>(), left = copy pool
-  for hand in hands {
+  for at, hand in hands {
+    invariant left == left_by(pool, hands[..at]) and numbers_hands(choices, pool, hands[..at])
+
     choices.push(subsets.choice_of(left, hand))
     left = without(left, hand)
   }
@@ -69,8 +88,15 @@ fn hand_choices(pool: [Card], hands: [List<Card>]) -> List<Choice> {
 }
 
 fn take_hands(edit rest: Nat, pool: [Card], players: PlayerCount) -> List<List<Card>> {
+  spec taken = hands_in(old rest.value(), pool, deals.hand_size(players), players)
+  claim result == taken.hands and rest.value() == taken.rest
+
   var hands = List<List<Card>>(), left = copy pool
-  for _ in 0..players {
+  for done in 0..players {
+    spec so_far = hands_in(old rest.value(), pool, deals.hand_size(players), done)
+
+    invariant hands == so_far.hands and rest.value() == so_far.rest and left == left_by(pool, hands)
+
     hand = take_subset(edit rest, left, deals.hand_size(players))
     left = without(left, hand)
     hands.push(hand)
@@ -80,6 +106,9 @@ fn take_hands(edit rest: Nat, pool: [Card], players: PlayerCount) -> List<List<C
 }
 
 fn taker_choices(deal: Deal) -> List<Choice> {
+  require deal.is_seated()
+  claim numbers_taking(result, deal)
+
   hand = deal.hands[deal.taker - 1]
   options = deals.discard_options(deals.with_dog(hand, deal.dog), deal.discard.size)
   [
@@ -97,8 +126,13 @@ fn take_discard(edit rest: Nat, held: [Card], size: Size) -> List<Card> {
 }
 
 fn play_choices(take start: Table, plays: [Card]) -> List<Choice> {
+  claim numbers_plays(result, old start, plays)
+
   var choices = List<Choice>(), table = start
-  for card in plays {
+  for at, card in plays {
+    invariant table == play.table_after(old start, plays[..at])
+    invariant numbers_plays(choices, old start, plays[..at])
+
     choices.push(one_of(table.legal_cards(), card))
     table = table.after(card)
   }
@@ -107,8 +141,16 @@ fn play_choices(take start: Table, plays: [Card]) -> List<Choice> {
 }
 
 fn take_plays(edit rest: Nat, take start: Table, count: Size) -> List<Card> {
+  spec taken = plays_in(old rest.value(), old start, count)
+  claim result == taken.cards and rest.value() == taken.rest
+
   var plays = List<Card>(), table = start
-  for _ in 0..count {
+  for done in 0..count {
+    spec so_far = plays_in(old rest.value(), old start, done)
+
+    invariant plays == so_far.cards and rest.value() == so_far.rest
+    invariant table == play.table_after(old start, plays)
+
     legal = table.legal_cards()
     card = legal[take_index(edit rest, legal.size)]
     plays.push(card)

@@ -141,6 +141,17 @@ pub fn Deal.is_seated(self) -> Bool {
   3 <= @hands.size <= 5 and 1 <= @dealer <= @hands.size and 1 <= @taker <= @hands.size
 }
 
+// Returns true if it's seated, and every pile and the play have as many cards as they should.
+pub fn Deal.is_complete(self) -> Bool {
+  if not @is_seated() { return false }
+
+  players = @hands.size
+  @hands.all(hand => hand.size == hand_size(players))
+    and @dog.size == dog_size(players)
+    and @discard.size == discard_size(players, @contract)
+    and @plays.size == play_count(players)
+}
+
 // Fails with the first fault in the seats, the cards dealt, the call or the discard.
 pub fn Deal.check_setup(self) fails Fault {
   claim if succeeds { @is_seated() }

@@ -5,7 +5,7 @@ import ./number { Choice, put_digit, take_digit }
 
 // What's written is 1 more than a multiple of this, the largest prime below 26^3. A wrong letter or
 // a swap of neighbors changes the number by a product of small factors, so it's always noticed.
-const check_prime = 17_573
+pub const check_prime = 17_573
 
 // No deal needs this many letters, and reading takes time in proportion to the square of the count.
 pub const max_letters = 100
