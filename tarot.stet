@@ -40,7 +40,23 @@ export fn decode(code: [u8]) -> Replay fails BadCode {
 // Checks a deal and returns its code, in capitals. The order of the cards in a hand, the dog or the
 // discard doesn't matter.
 export fn encode_deal(deal: Deal) -> Text fails Refusal {
-  claim if succeeds { is_code_of(result, deal.tidied()) }
+  spec given = deal.tidied()
+  claim if succeeds {
+    is_code_of(result, given) and play.are_legal(Table(given), deal.plays)
+  }
+
+  // Once the setup has passed, the first illegal card is refused, and a whole legal play never is.
+  claim if given.check_setup() succeeds {
+    if play.are_legal(Table(given), deal.plays) {
+      succeeds == (deal.plays.size >= deals.play_count(deal.hands.size))
+    } else {
+      fails :illegal_play(_)
+    }
+  }
+
+  claim if fails :illegal_play(offense) {
+    any at in 0..deal.plays.size { play.is_first_offense(Table(given), deal.plays, at, offense) }
+  }
 
   tidy = deal.tidied()
   tidy.check_setup() catch fault { fail :bad_deal(fault) }

@@ -156,6 +156,11 @@ pub fn Deal.is_complete(self) -> Bool {
 pub fn Deal.check_setup(self) fails Fault {
   claim if succeeds { @is_seated() }
 
+  // No king or oudler is ever hidden in the discard.
+  claim if succeeds {
+    every card in @discard { is_small(card) }
+  }
+
   players = PlayerCount.of(@hands.size) else fail :player_count(@hands.size)
   if not 1 <= @dealer <= players { fail :no_such_player(@dealer) }
   if not 1 <= @taker <= players { fail :no_such_player(@taker) }
@@ -188,10 +193,16 @@ fn first_repeat(pile: [Card]) -> Card? {
 }
 
 fn check_discard(held: [Card], discard: [Card]) fails Fault {
+  claim if succeeds {
+    every card in discard { is_small(card) }
+  }
+
   if first_repeat(discard) is some(card) { fail :discarded_twice(card) }
 
   options = discard_options(held, discard.size)
-  for card in discard {
+  for at, card in discard {
+    invariant every earlier in discard[..at] { is_small(earlier) }
+
     if not held.has(card) { fail :discard_not_held(card) }
     if not options.plain.has(card) and not options.trumps.has(card) {
       fail :king_or_oudler_discarded(card)
@@ -200,4 +211,8 @@ fn check_discard(held: [Card], discard: [Card]) fails Fault {
 
   trumps = discard.filter(card => card.is_trump())
   if trumps.get(options.trump_count) is some(card) { fail :needless_trump_discarded(card) }
+}
+
+spec fn is_small(card: Card) -> Bool {
+  if card.suit == :trumps { 2 <= card.rank <= 20 } else { card.suit != :excuse and card.rank < 14 }
 }

@@ -37,11 +37,33 @@ pub fn Table.broken_duty(self, card: Card) -> Duty? {
 
 // Returns the cards that may be played now, in the order that the hand has them.
 pub fn Table.legal_cards(self) -> List<Card> {
+  spec hand = @hands[@seat()]
+  claim result == hand.filter(card => duties.duty_by_the_book(hand, @trick, @called, card) is none)
+
   @hands[@seat()].filter(card => @broken_duty(card) is none)
 }
 
 // Returns the table once the player whose turn it is has played this card.
 pub fn Table.after(take self, card: Card) -> Table {
+  spec before = old self
+  spec whole = before.trick + [card]
+
+  // That player no longer has the card, and no other card moves.
+  claim result.hands == before.hands.with_item_at(
+    before.seat(),
+    before.hands[before.seat()].filter(held => held != card),
+  )
+
+  // The turn passes to the next player, or to the winner once everyone has played.
+  claim if whole.size < before.hands.size {
+    result.trick == whole and result.seat() == (before.seat() + 1) % before.hands.size
+  } else {
+    result.trick.is_empty()
+      and result.seat() == (before.leader + duties.winning_position(whole)) % before.hands.size
+  }
+
+  claim result.called is none
+
   seat = @seat()
   Table { hands, leader, trick, .. } = take self
   var left = hands, played = trick
