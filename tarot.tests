@@ -133,6 +133,28 @@ test "a deal with a card changed is refused, or comes back as it was given" (
   expect decode_deal(code) == deal.tidied()
 }
 
+test "a made-up code that passes the check is too long, or is a legal deal's own code" (seed: Int) {
+  var rng = random.new(seed)
+  for size in 0..=50 {
+    code = letters.write(Nat.from_bytes(rng.bytes(size)))
+    shown = decode(code) catch problem {
+      expect problem == :too_long
+      continue
+    }
+
+    expect encode(shown.typed) == code
+  }
+}
+
+test "refusals are put into words" {
+  expect refusal_message(
+    refusal_of(Deal { ..decode("B").deal, plays: [] }) else panic("it's refused")
+  ) == "the play stops before the end of trick 1"
+  expect refusal_message(:bad_deal(:missing_call))
+    == "with five players, the taker has to call a card"
+  expect encode("dealer") fails :unreadable(_)
+}
+
 test "a number with more in it than a deal is refused" {
   expect decode_deal(letters.write(Nat.from_u64(26).pow(95))) fails :too_long
 }
