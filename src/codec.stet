@@ -131,6 +131,8 @@ fn play_choices(take start: Table, plays: [Card]) -> List<Choice> {
   var choices = List<Choice>(), table = start
   for at, card in plays {
     invariant table == play.table_after(old start, plays[..at])
+
+    // Each card so far is numbered among those that were legal at its turn.
     invariant numbers_plays(choices, old start, plays[..at])
 
     choices.push(one_of(table.legal_cards(), card))

@@ -33,8 +33,6 @@ proof fn subset_comes_back(choice: Choice, pool: [Card], picked: [Card], later: 
   require subsets.picks(choice, pool, picked)
   claim subset_in(number.packed([choice] + later), pool, picked.size)
     == Taken { cards: picked, rest: number.packed(later) }
-
-  number.first_comes_back(choice, later)
 }
 
 // The bidding. Each `after_` function returns what's left of the number, or none if that stage of
@@ -69,21 +67,18 @@ proof fn digit_comes_back(choices: [Choice], at: Size, later: [Choice]) {
   require at < choices.size
   claim after_digit(number.packed(choices[at..] + later), choices[at].index, choices[at].count)
     == number.packed(choices[at + 1..] + later)
-
-  prove choices[at..] + later == [choices[at]] + (choices[at + 1..] + later)
-
-  number.first_comes_back(choices[at], choices[at + 1..] + later)
 }
 
 proof fn bidding_comes_back(deal: Deal, choices: [Choice], later: [Choice]) {
   require numbers_bidding(choices, deal)
   claim after_bidding(number.packed(choices + later), deal) == number.packed(later)
 
+  // The five digits come back in turn.
   digit_comes_back(choices, 0, later)
   digit_comes_back(choices, 1, later)
   digit_comes_back(choices, 2, later)
   digit_comes_back(choices, 3, later)
-  digit_comes_back(choices, 4, later)
+  digit_comes_back(choices, 4, later)  // This one leaves just the later choices.
 }
 
 // The dog and the hands.
@@ -124,7 +119,6 @@ proof fn hands_come_back(
 
   if not hands.is_empty() {
     last = hands.size - 1
-    prove choices + later == choices[..last] + ([choices[last]] + later)
     hands_come_back(pool, size, hands[..last], choices[..last], [choices[last]] + later)
     subset_comes_back(choices[last], left_by(pool, hands[..last]), hands[last], later)
   }
@@ -149,9 +143,6 @@ proof fn dealing_comes_back(deal: Deal, choices: [Choice], later: [Choice]) {
   require deal.is_complete(), numbers_dealing(choices, deal)
   claim after_dealing(number.packed(choices + later), deal) == number.packed(later)
 
-  prove choices + later == [choices[0]] + (choices[1..] + later)
-
-  subset_comes_back(choices[0], deck, deal.dog, choices[1..] + later)
   hands_come_back(
     without(deck, deal.dog),
     deals.hand_size(deal.hands.size),
@@ -198,8 +189,6 @@ proof fn taking_comes_back(deal: Deal, choices: [Choice], later: [Choice]) {
 
   options =
     deals.discard_options(deals.with_dog(deal.hands[deal.taker - 1], deal.dog), deal.discard.size)
-  prove choices + later == [choices[0]] + ([choices[1]] + ([choices[2]] + later))
-  number.first_comes_back(choices[0], [choices[1]] + ([choices[2]] + later))
   subset_comes_back(
     choices[1],
     options.plain,
@@ -236,7 +225,6 @@ proof fn plays_come_back(start: Table, plays: [Card], choices: [Choice], later: 
 
   if not plays.is_empty() {
     last = plays.size - 1
-    prove choices + later == choices[..last] + ([choices[last]] + later)
     plays_come_back(start, plays[..last], choices[..last], [choices[last]] + later)
     number.first_comes_back(choices[last], later)
   }

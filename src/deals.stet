@@ -200,9 +200,7 @@ fn check_discard(held: [Card], discard: [Card]) fails Fault {
   if first_repeat(discard) is some(card) { fail :discarded_twice(card) }
 
   options = discard_options(held, discard.size)
-  for at, card in discard {
-    invariant every earlier in discard[..at] { is_small(earlier) }
-
+  for card in discard {
     if not held.has(card) { fail :discard_not_held(card) }
     if not options.plain.has(card) and not options.trumps.has(card) {
       fail :king_or_oudler_discarded(card)

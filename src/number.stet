@@ -17,11 +17,7 @@ pub fn pack(choices: [Choice]) -> Nat {
   claim result.value() == packed(choices)
 
   var number = Nat.zero()
-  for at, choice in reverse choices {
-    invariant number.value() == packed(choices[at..])
-
-    put_digit(edit number, choice)
-  }
+  for choice in reverse choices { put_digit(edit number, choice) }
 
   number
 }

@@ -45,7 +45,6 @@ pub fn choice_of(pool: [Card], picked: [Card]) -> Choice {
 
   var index: i128 = 0, done = 0
   for at, card in pool {
-    invariant 0 <= done <= picked.size and index >= 0
     invariant rank(pool, picked) == index + rank(pool[at..], picked[done..])
     invariant is_drawn(pool, picked) == is_drawn(pool[at..], picked[done..])
 
@@ -70,7 +69,6 @@ pub fn pick(pool: [Card], size: Size, index: u64) -> List<Card> {
 
   var picked = List<Card>(), left: i128 = index
   for at, card in pool {
-    invariant picked.size <= size
     invariant picked_by(pool, size, index)
       == picked + picked_by(pool[at..], size - picked.size, left)
 
