@@ -22,5 +22,7 @@ Française de Tarot, and these are the places where the circle may play differen
 ## Other rules
 - A deal that the table could have annulled, for a bare 1 of trumps (petit sec), is accepted.
 - With five players, a taker who holds all four kings may still call a king, and play alone.
-- If a deal has several faults, the one reported is the first in the order of the game: the seats,
-  the cards dealt, the call, the discard, and then the tricks.
+- If a deal has several faults, a line that can't be read is reported first. After that they come in
+  the order of the game: the seats, the cards dealt, the call, the discard, and then the tricks.
+- Play that stops early gets no code, but an illegal card in it is still named.
+- An A at the start of a code is a leading zero. It's never written, and is ignored when read.

@@ -9,8 +9,8 @@ pub table Contract | label: Str     | takes_dog: Bool {
   garde_contre     | "garde contre" | false
 }
 
-// Players are numbered from 1, in the order of play. Nothing here is limited by its type, so that
-// a wrong deal from C is refused with a reason and doesn't stop the program.
+// Players are numbered from 1, in the order of play. Only the cards are limited by their type, so
+// that a wrong deal from C is refused with a reason and doesn't stop the program.
 pub data Deal {
   dealer: Int,
   taker: Int,
