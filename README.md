@@ -67,7 +67,8 @@ dist/c/tarot.h describes each struct, and hosts/c/ shows every call in use.
 
 Texts have a size and no zero byte. Free results with `tarot_drop_Text`, `tarot_drop_Replay` and
 `tarot_drop_Refusal`. A deal or a code may be any bytes. But a struct that holds an impossible value,
-such as a 22 of trumps, aborts the program unless the call is inside `tarot_TRY`.
+such as a 22 of trumps, aborts the program unless the call is inside `tarot_TRY`. If you call from a
+thread of your own, give it 2 MB of stack.
 
 ## What's in a code
 Each choice is one digit of a large number, in a base that's the count of its legal options. From the
@@ -89,7 +90,8 @@ These are proved, for every call that returns:
 - No king or oudler is accepted in the discard.
 
 The rest is only tested, much of it against a plain model that plays random games. That covers
-reading and writing typed deals, sorting, the other checks of the seats, cards, call and discard, the
-first leader, the taker's hand after the discard, the replay, and that old codes keep their meaning.
-So is the absence of crashes: the library checks its own indexes and sizes as it runs, and a bug
-there would abort the call. test/hosts.sh runs the tests in C.
+reading and writing typed deals, sorting, the other checks of the seats, cards, call and discard,
+setting up the first trick (its leader, the called card and the taker's hand after the discard), the
+replay, and that old codes keep their meaning. So is the absence of crashes: the library checks its
+own indexes and sizes as it runs, and a bug there would abort the call. test/hosts.sh runs the tests
+in C.
