@@ -106,7 +106,9 @@ spec fn is_code_of(code: [u8], deal: Deal) -> Bool {
 // Decoding restores every hand, the dog, the discard and every played card.
 pub proof fn decoding_restores_the_deal(deal: Deal) {
   claim if encode_deal(deal) returns code {
-    if decode(code) returns shown { shown.deal == deal.tidied() }
+    if decode(code) returns shown {
+      shown.deal == deal.tidied() and deals.is_same_deal(shown.deal, deal)
+    }
   }
 
   claim if encode_deal(deal) returns code {

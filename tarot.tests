@@ -45,6 +45,16 @@ test "a legal deal gets a code, which gives it back" (seed: Int) {
   }
 }
 
+test "the order within a hand, the dog or the discard doesn't change the code" (seed: Int) {
+  var rng = random.new(seed)
+  var deal = model.random_game(edit rng).deal
+  code = encode_deal(deal)
+  for edit hand in deal.hands { rng.shuffle(edit hand) }
+  rng.shuffle(edit deal.dog)
+  rng.shuffle(edit deal.discard)
+  expect encode_deal(deal) == code
+}
+
 test "a typed deal gets the same code" (seed: Int) {
   var rng = random.new(seed)
   deal = model.random_game(edit rng).deal

@@ -25,6 +25,8 @@ pub const deck: List<Card> =
 
 // Returns the cards in the deck's order.
 pub fn in_order(cards: [Card]) -> List<Card> {
+  claim is_permutation(result, cards)
+
   cards.sorted_by(card => (Int(card.suit), card.rank))
 }
 

@@ -50,12 +50,28 @@ pub fn discard_size(players: PlayerCount, contract: Contract) -> Size {
 
 // Returns the same deal with its hands, dog and discard in the deck's order.
 pub fn Deal.tidied(self) -> Deal {
+  claim is_same_deal(result, self)
+
   Deal {
     ..self,
     hands: @hands.map(hand => cards.in_order(hand)),
     dog: cards.in_order(@dog),
     discard: cards.in_order(@discard),
   }
+}
+
+// True if two deals differ only in the order of the cards within a hand, the dog or the discard.
+pub spec fn is_same_deal(a: Deal, b: Deal) -> Bool {
+  a.dealer == b.dealer
+    and a.taker == b.taker
+    and a.contract == b.contract
+    and a.slam == b.slam
+    and a.called == b.called
+    and a.hands.size == b.hands.size
+    and every seat in 0..a.hands.size { is_permutation(a.hands[seat], b.hands[seat]) }
+    and is_permutation(a.dog, b.dog)
+    and is_permutation(a.discard, b.discard)
+    and a.plays == b.plays
 }
 
 // Returns what a taker with this hand may call. With five players that's a king, or a queen for
