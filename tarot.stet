@@ -45,8 +45,10 @@ export fn encode_deal(deal: Deal) -> Text fails Refusal {
     is_code_of(result, given) and play.are_legal(Table(given), deal.plays)
   }
 
-  // Once the setup has passed, the first illegal card is refused, and a whole legal play never is.
-  claim if given.check_setup() succeeds {
+  claim if not deals.has_legal_setup(deal) { fails :bad_deal(_) }
+
+  // After a legal setup, the first illegal card is refused, and a whole legal play never is.
+  claim if deals.has_legal_setup(deal) {
     if play.are_legal(Table(given), deal.plays) {
       succeeds == (deal.plays.size >= deals.play_count(deal.hands.size))
     } else {

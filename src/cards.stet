@@ -23,6 +23,18 @@ pub const king = 14
 pub const deck: List<Card> =
   Suit.all.flat_map(suit => List.filled_by(suit.size, at => Card { suit, rank: at + 1 }))
 
+// The card's position in the deck.
+pub spec fn place(card: Card) -> Int {
+  if card.suit == :excuse { 77 } else { 14 * Int(card.suit) + card.rank - 1 }
+}
+
+pub proof fn deck_has_each_card_once() {
+  claim deck.size == 78 and every at in 0..78 { place(deck[at]) == at }
+  claim every card: Card { deck.has(card) }
+
+  prove every card: Card { deck[place(card)] == card }
+}
+
 // Returns the cards in the deck's order.
 pub fn in_order(cards: [Card]) -> List<Card> {
   claim is_permutation(result, cards)

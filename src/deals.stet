@@ -1,6 +1,9 @@
 // A deal, and the rules for all that happens before its first card is played.
 
+part deals_proof
+
 import ./cards { Card, deck }
+import ./piles { are_apart, has_no_repeats, is_within }
 
 pub table Contract | label: Str     | takes_dog: Bool {
   petite           | "petite"       | true
@@ -51,6 +54,10 @@ pub fn discard_size(players: PlayerCount, contract: Contract) -> Size {
 // Returns the same deal with its hands, dog and discard in the deck's order.
 pub fn Deal.tidied(self) -> Deal {
   claim is_same_deal(result, self)
+  claim has_legal_setup(result) == has_legal_setup(self) by {
+    if has_legal_setup(self) { order_keeps_setup_legal(self, result) }
+    if has_legal_setup(result) { order_keeps_setup_legal(result, self) }
+  }
 
   Deal {
     ..self,
@@ -77,18 +84,35 @@ pub spec fn is_same_deal(a: Deal, b: Deal) -> Bool {
 // Returns what a taker with this hand may call. With five players that's a king, or a queen for
 // a taker who holds every king, and so on down to the jacks. With fewer, it's only none.
 pub fn possible_calls(players: PlayerCount, hand: [Card]) -> List<Card?> {
+  claim if has_no_repeats(hand) {
+    every called: Card? { result.has(called) == is_legal_call(players, hand, called) }
+  }
+
   if players < 5 { return [none] }
 
   var lowest = cards.king
   while lowest > cards.jack and hand.count(card => card.is_plain() and card.rank == lowest) == 4 {
+    invariant 11 <= lowest <= 14
+    invariant if has_no_repeats(hand) {
+      every rank in lowest + 1..=14 { holds_all_four(hand, rank) }
+    }
+
+    proof if has_no_repeats(hand) { four_of_a_rank(hand, lowest) }
     lowest -= 1
   }
 
+  proof if has_no_repeats(hand) { four_of_a_rank(hand, lowest) }
+  proof cards.deck_has_each_card_once()
   deck.filter(card => card.is_plain() and card.rank >= lowest).map(card => some(card))
 }
 
 // Returns the taker's hand together with the dog, in the deck's order.
 pub fn with_dog(hand: [Card], dog: [Card]) -> List<Card> {
+  claim has_no_repeats(result)
+  claim every card: Card { result.has(card) == (hand.has(card) or dog.has(card)) }
+
+  proof cards.deck_has_each_card_once()
+  proof piles.filter_adds_no_repeats(deck, card => hand.has(card) or dog.has(card))
   deck.filter(card => hand.has(card) or dog.has(card))
 }
 
@@ -170,7 +194,7 @@ pub fn Deal.is_complete(self) -> Bool {
 
 // Fails with the first fault in the seats, the cards dealt, the call or the discard.
 pub fn Deal.check_setup(self) fails Fault {
-  claim if succeeds { @is_seated() }
+  claim succeeds == has_legal_setup(self)
 
   // No king or oudler is ever hidden in the discard.
   claim if succeeds {
@@ -181,9 +205,7 @@ pub fn Deal.check_setup(self) fails Fault {
   if not 1 <= @dealer <= players { fail :no_such_player(@dealer) }
   if not 1 <= @taker <= players { fail :no_such_player(@taker) }
 
-  for at, hand in @hands { check_size(:hand(at + 1), hand, hand_size(players)) }
-  check_size(:dog, @dog, dog_size(players))
-  if first_repeat(@hands.join([]) + @dog) is some(card) { fail :dealt_twice(card) }
+  check_dealing(@hands, @dog)
 
   taker_hand = @hands[@taker - 1]
   if not possible_calls(players, taker_hand).has(@called) {
@@ -194,6 +216,18 @@ pub fn Deal.check_setup(self) fails Fault {
   check_discard(with_dog(taker_hand, @dog), @discard)
 }
 
+fn check_dealing(hands: [List<Card>], dog: [Card]) fails Fault {
+  require min_players <= hands.size <= max_players
+  claim succeeds == is_dealt_fairly(hands, dog)
+
+  for at, hand in hands { check_size(:hand(at + 1), hand, hand_size(hands.size)) }
+  check_size(:dog, dog, dog_size(hands.size))
+  proof piles.repeats_in_all(hands)
+  proof piles.repeats_in_two(hands.flat_map(hand => hand), dog)
+  prove are_apart(dog, hands.flat_map(hand => hand)) == every hand in hands { are_apart(dog, hand) }
+  if first_repeat(hands.flat_map(hand => hand) + dog) is some(card) { fail :dealt_twice(card) }
+}
+
 fn check_size(pile: Pile, contents: [Card], expected: Size) fails Fault {
   if contents.size != expected {
     fail :wrong_size(WrongSize { pile, size: contents.size, expected })
@@ -201,7 +235,11 @@ fn check_size(pile: Pile, contents: [Card], expected: Size) fails Fault {
 }
 
 fn first_repeat(pile: [Card]) -> Card? {
+  claim (result is none) == has_no_repeats(pile)
+
   for at, card in pile {
+    invariant has_no_repeats(pile[..at])
+
     if pile[..at].has(card) { return card }
   }
 
@@ -209,9 +247,8 @@ fn first_repeat(pile: [Card]) -> Card? {
 }
 
 fn check_discard(held: [Card], discard: [Card]) fails Fault {
-  claim if succeeds {
-    every card in discard { is_small(card) }
-  }
+  proved require has_no_repeats(held)
+  claim succeeds == is_legal_discard(held, discard)
 
   if first_repeat(discard) is some(card) { fail :discarded_twice(card) }
 
@@ -223,10 +260,70 @@ fn check_discard(held: [Card], discard: [Card]) fails Fault {
     }
   }
 
+  proof trumps_are_counted(held, discard)
   trumps = discard.filter(card => card.is_trump())
   if trumps.get(options.trump_count) is some(card) { fail :needless_trump_discarded(card) }
 }
 
+// The rest of this file restates the federation's rules for the claims, and shares no code with
+// the functions above.
+
+// True if the seats, the cards dealt, the call and the discard all keep to the rules.
+pub spec fn has_legal_setup(deal: Deal) -> Bool {
+  players = deal.hands.size
+  if not (3 <= players <= 5 and 1 <= deal.dealer <= players and 1 <= deal.taker <= players) {
+    return false
+  }
+
+  hand = deal.hands[deal.taker - 1]
+  is_dealt_fairly(deal.hands, deal.dog)
+    and is_legal_call(players, hand, deal.called)
+    and deal.discard.size == (if deal.contract is :petite | :garde { deal.dog.size } else { 0 })
+    and is_legal_discard(hand + deal.dog, deal.discard)
+}
+
+// The dog has six cards, or three if five play, and the players share the rest of the 78 equally.
+spec fn is_dealt_fairly(hands: [List<Card>], dog: [Card]) -> Bool {
+  dog.size == (if hands.size == 5 { 3 } else { 6 })
+    and every hand in hands { hand.size * hands.size + dog.size == 78 }
+    and piles.are_separate(hands)
+    and has_no_repeats(dog)
+    and every hand in hands { are_apart(dog, hand) }
+}
+
+// If five play, the taker calls a court card, and has to hold every court card of a higher rank.
+spec fn is_legal_call(players: Int, hand: [Card], called: Card?) -> Bool {
+  card = called else return players != 5
+  players == 5
+    and card.suit is not :trumps | :excuse
+    and card.rank >= 11
+    and every rank in card.rank + 1..=14 { holds_all_four(hand, rank) }
+}
+
+spec fn holds_all_four(hand: [Card], rank: Int) -> Bool {
+  require 1 <= rank <= 14
+
+  hand.has(Card { suit: :spades, rank })
+    and hand.has(Card { suit: :hearts, rank })
+    and hand.has(Card { suit: :diamonds, rank })
+    and hand.has(Card { suit: :clubs, rank })
+}
+
+spec fn is_legal_discard(held: [Card], discard: [Card]) -> Bool {
+  has_no_repeats(discard)
+    and is_within(discard, held)
+    and every card in discard { is_small(card) }
+    and has_no_needless_trump(held, discard)
+}
+
+// A taker who discards a trump keeps no plain card but the kings.
+spec fn has_no_needless_trump(held: [Card], discard: [Card]) -> Bool {
+  (every card in discard { card.suit != :trumps }) or every card in held {
+    card.suit == :trumps or not is_small(card) or discard.has(card)
+  }
+}
+
+// True of any card but a king or an oudler.
 spec fn is_small(card: Card) -> Bool {
   if card.suit == :trumps { 2 <= card.rank <= 20 } else { card.suit != :excuse and card.rank < 14 }
 }

@@ -1,0 +1,66 @@
+// Terms and lemmas about piles of cards, for the claims in other modules. Nothing here is built.
+
+import ./cards { Card }
+
+pub spec fn has_no_repeats(pile: [Card]) -> Bool { pile.all_distinct(card => card) }
+
+pub spec fn is_within(pile: [Card], pool: [Card]) -> Bool {
+  every card in pile { pool.has(card) }
+}
+
+pub spec fn are_apart(a: [Card], b: [Card]) -> Bool {
+  every card in a { not b.has(card) }
+}
+
+// True if no card is in two of the piles, or twice in one.
+pub spec fn are_separate(piles: [List<Card>]) -> Bool {
+  every at in 0..piles.size {
+    has_no_repeats(piles[at]) and every earlier in 0..at { are_apart(piles[at], piles[earlier]) }
+  }
+}
+
+pub spec fn have_same_cards(a: [Card], b: [Card]) -> Bool {
+  every card: Card { a.has(card) == b.has(card) }
+}
+
+pub proof fn reordered(a: [Card], b: [Card]) {
+  require is_permutation(a, b)
+  claim a.size == b.size and have_same_cards(a, b) and has_no_repeats(a) == has_no_repeats(b)
+
+  permutation_has_same_items(a, b)
+  permutation_distinct(a, b, card => card)
+}
+
+pub proof fn repeats_in_two(a: [Card], b: [Card]) {
+  claim has_no_repeats(a + b) == (has_no_repeats(a) and has_no_repeats(b) and are_apart(b, a))
+
+  prove every at in 0..a.size { (a + b)[at] == a[at] }
+  prove every at in 0..b.size { (a + b)[a.size + at] == b[at] }
+}
+
+pub proof fn repeats_in_all(piles: [List<Card>]) {
+  claim has_no_repeats(piles.flat_map(pile => pile)) == are_separate(piles)
+
+  if piles.last() is some(last) {
+    earlier = piles[..piles.size - 1]
+    repeats_in_all(earlier)
+    repeats_in_two(earlier.flat_map(pile => pile), last)
+    prove piles.flat_map(pile => pile) == earlier.flat_map(pile => pile) + last
+    prove are_apart(last, earlier.flat_map(pile => pile))
+      == every pile in earlier { are_apart(last, pile) }
+  }
+}
+
+pub proof fn filter_adds_no_repeats(pile: [Card], keep: fn(Card) -> Bool) {
+  require has_no_repeats(pile)
+  claim has_no_repeats(pile.filter(keep))
+}
+
+// A pile from a pool is no larger than the pool, and is as large only if it has all of its cards.
+pub proof fn fits_in(pile: [Card], pool: [Card]) {
+  require has_no_repeats(pile), is_within(pile, pool)
+  claim pile.size <= pool.size
+  claim if pile.size == pool.size { is_within(pool, pile) }
+
+  pigeonhole(pile, card => card, pool)
+}
