@@ -40,16 +40,13 @@ export fn decode(code: [u8]) -> Replay fails BadCode {
 // Checks a deal and returns its code, in capitals. The order of the cards in a hand, the dog or the
 // discard doesn't matter.
 export fn encode_deal(deal: Deal) -> Text fails Refusal {
-  spec given = deal.tidied()
-  claim if succeeds {
-    is_code_of(result, given) and play.are_legal(Table(given), deal.plays)
-  }
+  claim if succeeds { is_code_of(result, deal.tidied()) }
 
   claim if not deals.has_legal_setup(deal) { fails :bad_deal(_) }
 
   // After a legal setup, the first illegal card is refused, and a whole legal play never is.
   claim if deals.has_legal_setup(deal) {
-    if play.are_legal(Table(given), deal.plays) {
+    if play.are_legal(Table(deal), deal.plays) {
       succeeds == (deal.plays.size >= deals.play_count(deal.hands.size))
     } else {
       fails :illegal_play(_)
@@ -57,11 +54,12 @@ export fn encode_deal(deal: Deal) -> Text fails Refusal {
   }
 
   claim if fails :illegal_play(offense) {
-    any at in 0..deal.plays.size { play.is_first_offense(Table(given), deal.plays, at, offense) }
+    any at in 0..deal.plays.size { play.is_first_offense(Table(deal), deal.plays, at, offense) }
   }
 
   tidy = deal.tidied()
   tidy.check_setup() catch fault { fail :bad_deal(fault) }
+  proof play.order_is_ignored(Table(tidy), tidy, Table(deal), deal, deal.plays)
   play.check(Table(tidy), tidy.plays) catch offense { fail :illegal_play(offense) }
 
   // There can't be too many plays, since one from an empty hand is illegal.

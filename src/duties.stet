@@ -2,6 +2,7 @@
 // A trick is the cards that have been played to it so far, in order.
 
 import ./cards { Card, Suit }
+import ./piles
 
 pub table Duty      | wording: Str {
   hold_the_card     | "play a card from their own hand"
@@ -115,4 +116,12 @@ spec fn outranks(trick: [Card], card: Card, other: Card) -> Bool {
 pub proof fn some_card_is_legal(hand: [Card], trick: [Card]) {
   require not hand.is_empty()
   claim any card in hand { broken_duty(hand, trick, none, card) is none }
+}
+
+// A player's duties don't depend on the order of their cards.
+pub proof fn order_is_ignored(a: [Card], b: [Card], trick: [Card], called: Card?, card: Card) {
+  require piles.have_same_cards(a, b)
+  claim duty_by_the_book(a, trick, called, card) == duty_by_the_book(b, trick, called, card)
+
+  prove piles.is_within(a, b) and piles.is_within(b, a)
 }

@@ -1,8 +1,11 @@
 // Follows the play of a deal, one card at a time.
 
+part play_proof
+
 import ./cards { Card }
 import ./deals { Deal }
 import ./duties { Duty }
+import ./piles
 
 // The state of play between two cards. A seat is a player's number less one.
 pub type Table {
@@ -17,6 +20,7 @@ pub type Table {
 // otherwise belongs to the player after the dealer.
 pub fn Table.new(deal: Deal) -> Table {
   require deal.is_seated()
+  claim opens(result, deal)
 
   var hands = deal.hands
   if deal.contract.takes_dog {
@@ -29,7 +33,13 @@ pub fn Table.new(deal: Deal) -> Table {
 }
 
 // Returns the seat of the player whose turn it is.
-pub fn Table.seat(self) -> Size { (@leader + @trick.size) % @hands.size }
+pub fn Table.seat(self) -> Size {
+  // Each card of the trick has moved the turn on by one seat, and the first comes after the last.
+  claim result < @hands.size
+  claim result == @leader + @trick.size or result + @hands.size == @leader + @trick.size
+
+  (@leader + @trick.size) % @hands.size
+}
 
 pub fn Table.broken_duty(self, card: Card) -> Duty? {
   duties.broken_duty(@hands[@seat()], @trick, @called, card)
@@ -101,6 +111,30 @@ pub fn check(start: Table, plays: [Card]) fails IllegalPlay {
     }
 
     table = table.after(card)
+  }
+}
+
+// True if this is the table before the deal's first lead, by the federation's rules.
+pub spec fn opens(table: Table, deal: Deal) -> Bool {
+  after_dealer = if deal.dealer == deal.hands.size { 1 } else { deal.dealer + 1 }
+  table.hands.size == deal.hands.size
+    and table.leader + 1 == (if deal.slam { deal.taker } else { after_dealer })
+    and table.trick.is_empty()
+    and table.called == deal.called
+    and every seat in 0..deal.hands.size {
+      every card: Card { table.hands[seat].has(card) == starts_with(deal, seat, card) }
+    }
+}
+
+// Players start with the cards that they were dealt, except that in a petite or a garde the taker
+// adds the dog and puts the discard aside.
+spec fn starts_with(deal: Deal, seat: Int, card: Card) -> Bool {
+  require 0 <= seat < deal.hands.size
+
+  if seat + 1 == deal.taker and deal.contract is :petite | :garde {
+    (deal.hands[seat].has(card) or deal.dog.has(card)) and not deal.discard.has(card)
+  } else {
+    deal.hands[seat].has(card)
   }
 }
 
