@@ -34,6 +34,10 @@ export fn decode(code: [u8]) -> Replay fails BadCode {
     if is_code_of(code, original) { succeeds and result.deal == original }
   }
 
+  claim if succeeds {
+    letters.passes_the_check(code) and is_code_of(code, result.deal)
+  }
+
   replay.of(decode_deal(code))
 }
 
@@ -76,6 +80,8 @@ fn decode_deal(code: [u8]) -> Deal fails BadCode {
     if is_code_of(code, original) { succeeds and result == original }
   }
 
+  claim if succeeds { letters.passes_the_check(code) and is_code_of(code, result) }
+
   var rest = letters.read(code)
   spec whole = rest.value()
   deal = codec.take_deal(edit rest)
@@ -99,7 +105,7 @@ export fn bad_code_message(problem: BadCode) -> Text { "{problem}" }
 export fn card_name(card: Card) -> Text { "{card}" }
 
 spec fn is_code_of(code: [u8], deal: Deal) -> Bool {
-  value = letters.base_26(code) / letters.check_prime
+  value = letters.base_26(letters.bare(code)) / letters.check_prime
   letters.is_code_for(code, value) and codec.spells(value, deal, 0)
 }
 
@@ -114,4 +120,37 @@ pub proof fn decoding_restores_the_deal(deal: Deal) {
   claim if encode_deal(deal) returns code {
     if decode(code) fails { false }
   }
+}
+
+// The code may be copied out in any case, and with any white space and hyphens.
+pub proof fn a_copy_shows_the_same_deal(code: [u8], copied: [u8]) {
+  require letters.is_copy_of(copied, code)
+  claim if decode(code) returns shown {
+    if decode(copied) returns again { again.deal == shown.deal }
+  }
+
+  claim if decode(code) succeeds {
+    if decode(copied) fails { false }
+  }
+}
+
+// If one letter of a code is replaced by another, it's refused, however either of them is spaced
+// and whatever its case.
+pub proof fn wrong_letter_is_noticed(code: [u8], mistyped: [u8], at: Size) {
+  require letters.differ_in_one(letters.bare(code), letters.bare(mistyped), at)
+  claim if decode(code) succeeds {
+    if decode(mistyped) succeeds { false }
+  }
+
+  letters.typo_fails_the_check(code, mistyped, at)
+}
+
+// The same goes for two different neighbors that are swapped, even across a space or a hyphen.
+pub proof fn swap_is_noticed(code: [u8], mistyped: [u8], at: Size) {
+  require letters.differ_by_a_swap(letters.bare(code), letters.bare(mistyped), at)
+  claim if decode(code) succeeds {
+    if decode(mistyped) succeeds { false }
+  }
+
+  letters.typo_fails_the_check(code, mistyped, at)
 }

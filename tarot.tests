@@ -156,6 +156,35 @@ test "a made-up code that passes the check is too long, or is a legal deal's own
   }
 }
 
+// Returns the code as a member might copy it out: in groups of five, and in either case.
+fn copied_out(code: [u8], edit rng: random.Rng) -> List<u8> {
+  var copied = List<u8>()
+  for group in code.chunks(5) {
+    for letter in group {
+      copied.push(if rng.below(2) == 0 { letter } else { letter.lower_ascii() })
+    }
+
+    copied.extend(["-", " ", "\r\n", "\t"][rng.below(4)])
+  }
+
+  copied
+}
+
+test "a code that's copied out shows its deal, unless it has a typo" (seed: Int) {
+  var rng = random.new(seed)
+  deal = model.random_game(edit rng).deal
+  code = encode_deal(deal).into_bytes()
+  expect decode(copied_out(code, edit rng)).deal == deal.tidied()
+
+  for at in 1..code.size {
+    var wrong = copy code, swapped = copy code
+    wrong[at] = 'A' + (code[at] - 'A' + 1 + u8(rng.below(25))) % 26
+    expect decode(copied_out(wrong, edit rng)) fails :mistyped
+    swapped.swap(at - 1, at)
+    if swapped != code { expect decode(copied_out(swapped, edit rng)) fails :mistyped }
+  }
+}
+
 test "refusals are put into words" {
   expect refusal_message(
     refusal_of(Deal { ..decode("B").deal, plays: [] }) else panic("it's refused")

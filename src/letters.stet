@@ -28,6 +28,7 @@ pub BadCode is Shown {
 // Returns the number's code, in capitals.
 pub fn write(take value: Nat) -> Text {
   claim is_code_for(result, old value.value())
+  claim every letter in result.bytes { 'A' <= letter <= 'Z' }
 
   var rest = value, code = List<u8>()
   put_digit(edit rest, Choice { index: 1, count: check_prime })
@@ -39,18 +40,21 @@ pub fn write(take value: Nat) -> Text {
   }
 
   if code.size > max_letters { panic("no deal needs this many letters") }
+  proof capitals_are_bare(code)
   code.into_text() else panic("capitals are text")
 }
 
 // Returns the number that a code stands for. Case, white space and hyphens don't matter.
 pub fn read(code: [u8]) -> Nat fails BadCode {
-  claim if is_tidy(code) { succeeds == (base_26(code) % check_prime == 1) }
-  claim if is_tidy(code) and succeeds { result.value() == base_26(code) / check_prime }
+  claim succeeds == (is_readable(code) and passes_the_check(code))
+  claim if succeeds { result.value() == base_26(bare(code)) / check_prime }
 
   var value = Nat.zero(), count = 0
   for at, byte in code {
-    invariant if is_tidy(code) { count == at and value.value() == base_26(code[..at]) }
+    invariant is_readable(code[..at]) and count == bare(code[..at]).size
+    invariant value.value() == base_26(bare(code[..at]))
 
+    prove bare(code[..at + 1]).size <= bare(code).size
     if byte.is_space() or byte == '-' { continue }
     if not byte.is_letter() { fail :not_a_letter(at + 1) }
     if count == max_letters { fail :too_long }
@@ -62,13 +66,54 @@ pub fn read(code: [u8]) -> Nat fails BadCode {
   value
 }
 
-// True if the code is all capitals, and not too long, as those from `write` are.
-pub spec fn is_tidy(code: [u8]) -> Bool {
-  code.size <= max_letters and every letter in code { 'A' <= letter <= 'Z' }
+// The code's letters in capitals, without anything that's between them.
+pub spec fn bare(code: [u8]) -> [u8] {
+  claim every letter in result { 'A' <= letter <= 'Z' }
+
+  last = code.last() else return []
+  bare(code[..code.size - 1]) + match last {
+    'A'..='Z' => [last]
+    'a'..='z' => [last - 'a' + 'A']
+    else => []
+  }
 }
 
+// True if the code has only letters, white space and hyphens, and not too many letters.
+pub spec fn is_readable(code: [u8]) -> Bool {
+  bare(code).size <= max_letters
+    and every byte in code { byte is 'A'..='Z' | 'a'..='z' | '-' or byte.is_space() }
+}
+
+pub spec fn passes_the_check(code: [u8]) -> Bool { base_26(bare(code)) % check_prime == 1 }
+
 pub spec fn is_code_for(code: [u8], value: Int) -> Bool {
-  is_tidy(code) and base_26(code) == value * check_prime + 1
+  is_readable(code) and base_26(bare(code)) == value * check_prime + 1
+}
+
+// True if `copied` is this code, in any case and with any white space and hyphens.
+pub spec fn is_copy_of(copied: [u8], code: [u8]) -> Bool {
+  is_readable(copied) and bare(copied) == bare(code)
+}
+
+// True if the two differ in the letter at `at`, and nowhere else.
+pub spec fn differ_in_one(a: [u8], b: [u8], at: Int) -> Bool {
+  0 <= at < a.size
+    and a.size == b.size
+    and a[..at] == b[..at]
+    and a[at] != b[at]
+    and a[at + 1..] == b[at + 1..]
+}
+
+// True if the two differ only in that the letter at `at` has changed places with a different one
+// just after it.
+pub spec fn differ_by_a_swap(a: [u8], b: [u8], at: Int) -> Bool {
+  0 <= at < a.size - 1
+    and a.size == b.size
+    and a[..at] == b[..at]
+    and a[at + 2..] == b[at + 2..]
+    and a[at] == b[at + 1]
+    and a[at + 1] == b[at]
+    and a[at] != b[at]
 }
 
 pub spec fn base_26(code: [u8]) -> Int {
@@ -83,28 +128,27 @@ spec fn capitals(value: Int) -> [u8] {
   if value <= 0 { [] } else { capitals(value / 26) + ['A' + u8(value % 26)] }
 }
 
-// If one letter of a code that reads is replaced, it no longer reads.
-pub proof fn wrong_letter_is_noticed(code: [u8], typed: [u8], at: Size) {
-  require is_tidy(code), is_tidy(typed), at < code.size, typed.size == code.size
-  require typed[..at] == code[..at], typed[at] != code[at], typed[at + 1..] == code[at + 1..]
-  claim if read(code) succeeds { read(typed) fails }
-
-  stay_apart(code, typed, at + 1)
+proof fn capitals_are_bare(code: [u8]) {
+  require every letter in code { 'A' <= letter <= 'Z' }
+  claim bare(code) == code
 }
 
-// The same goes for two different neighbors that are swapped.
-pub proof fn swap_is_noticed(code: [u8], typed: [u8], at: Size) {
-  require is_tidy(code), is_tidy(typed), at + 1 < code.size, typed.size == code.size
-  require typed[..at] == code[..at], typed[at + 2..] == code[at + 2..]
-  require typed[at] == code[at + 1], typed[at + 1] == code[at], code[at] != code[at + 1]
-  claim if read(code) succeeds { read(typed) fails }
+// No two codes that pass the check are one wrong letter or one swap apart.
+pub proof fn typo_fails_the_check(code: [u8], typed: [u8], at: Int) {
+  require differ_in_one(bare(code), bare(typed), at)
+    or differ_by_a_swap(bare(code), bare(typed), at)
+  claim not (passes_the_check(code) and passes_the_check(typed))
 
-  stay_apart(code, typed, at + 2)
+  if differ_in_one(bare(code), bare(typed), at) {
+    stay_apart(bare(code), bare(typed), at + 1)
+  } else {
+    stay_apart(bare(code), bare(typed), at + 2)
+  }
 }
 
 // Once two codes leave different remainders, the same further letters can't make them agree.
-proof fn stay_apart(a: [u8], b: [u8], at: Size) {
-  require at <= a.size, a.size == b.size, a[at..] == b[at..]
+proof fn stay_apart(a: [u8], b: [u8], at: Int) {
+  require 0 <= at <= a.size, a.size == b.size, a[at..] == b[at..]
   require (base_26(a[..at]) - base_26(b[..at])) % check_prime != 0
   decreases a.size - at
   claim (base_26(a) - base_26(b)) % check_prime != 0

@@ -23,6 +23,11 @@ test "what isn't a code is refused" {
   expect read("Z".repeat(101)) fails :too_long
 }
 
+test "only letters count toward the limit" {
+  expect read("a-".repeat(99) + "b").to_u64() == 0
+  expect read("a-".repeat(100) + "b") fails :too_long
+}
+
 test "every wrong letter, and every swap of neighbors, is noticed" {
   code = write(Nat.from_u64(7).pow(100)).into_bytes()
   for at in 0..code.size {
