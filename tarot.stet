@@ -51,7 +51,7 @@ export fn encode_deal(deal: Deal) -> Text fails Refusal {
   // After a legal setup, the first illegal card is refused, and a whole legal play never is.
   claim if deals.has_legal_setup(deal) {
     if play.are_legal(Table(deal), deal.plays) {
-      succeeds == (deal.plays.size >= deals.play_count(deal.hands.size))
+      succeeds == (deal.plays.size + deal.dog.size == 78)
     } else {
       fails :illegal_play(_)
     }
@@ -67,6 +67,7 @@ export fn encode_deal(deal: Deal) -> Text fails Refusal {
   play.check(Table(tidy), tidy.plays) catch offense { fail :illegal_play(offense) }
 
   // There can't be too many plays, since one from an empty hand is illegal.
+  proof play.legal_play_stays_even(Table(tidy), 78 - tidy.dog.size, tidy.plays)
   players = tidy.hands.size
   if tidy.plays.size < deals.play_count(players) {
     fail :bad_deal(:unfinished(tidy.plays.size / players + 1))

@@ -118,6 +118,16 @@ pub proof fn some_card_is_legal(hand: [Card], trick: [Card]) {
   claim any card in hand { broken_duty(hand, trick, none, card) is none }
 }
 
+// A hand of five-player tarot has more cards than the called suit, so one of them can be led.
+pub proof fn some_first_lead_is_legal(hand: [Card], called: Card) {
+  require piles.has_no_repeats(hand), hand.size > called.suit.size
+  claim any card in hand { duty_by_the_book(hand, [], called, card) is none }
+
+  if every card in hand { card.suit == called.suit } {
+    pigeonhole_in_range(hand, card => card.rank, 1, called.suit.size + 1)
+  }
+}
+
 // A player's duties don't depend on the order of their cards.
 pub proof fn order_is_ignored(a: [Card], b: [Card], trick: [Card], called: Card?, card: Card) {
   require piles.have_same_cards(a, b)

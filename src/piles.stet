@@ -64,3 +64,21 @@ pub proof fn fits_in(pile: [Card], pool: [Card]) {
 
   pigeonhole(pile, card => card, pool)
 }
+
+pub proof fn same_size(a: [Card], b: [Card]) {
+  require has_no_repeats(a), has_no_repeats(b), have_same_cards(a, b)
+  claim a.size == b.size
+
+  fits_in(a, b)
+  fits_in(b, a)
+}
+
+pub proof fn one_fewer(pile: [Card], card: Card) {
+  require has_no_repeats(pile), pile.has(card)
+  claim pile.filter(other => other != card).size == pile.size - 1
+
+  left = pile.filter(other => other != card)
+  filter_adds_no_repeats(pile, other => other != card)
+  repeats_in_two(left, [card])
+  same_size(left + [card], pile)
+}

@@ -5,7 +5,7 @@ part play_proof
 import ./cards { Card }
 import ./deals { Deal }
 import ./duties { Duty }
-import ./piles
+import ./piles { has_no_repeats }
 
 // The state of play between two cards. A seat is a player's number less one.
 pub type Table {
@@ -21,10 +21,14 @@ pub type Table {
 pub fn Table.new(deal: Deal) -> Table {
   require deal.is_seated()
   claim opens(result, deal)
+  claim if deals.has_legal_setup(deal) { is_even(result, 78 - deal.dog.size) } by {
+    opens_even(result, deal)
+  }
 
   var hands = deal.hands
   if deal.contract.takes_dog {
     held = deals.with_dog(hands[deal.taker - 1], deal.dog)
+    proof piles.filter_adds_no_repeats(held, card => not deal.discard.has(card))
     hands[deal.taker - 1] = held.filter(card => not deal.discard.has(card))
   }
 

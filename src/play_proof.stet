@@ -80,3 +80,94 @@ proof fn alike_allow_same_plays(a: Table, b: Table, plays: [Card]) {
     alike_have_same_duty(a, b, plays, at)
   }
 }
+
+// True if `left` cards are still to be played, and each player has one for each of their turns.
+pub spec fn is_even(table: Table, left: Int) -> Bool {
+  players = table.hands.size
+  tricks = (left + table.trick.size) / players
+  left >= 0
+    and 3 <= players
+    and tricks * players == left + table.trick.size
+    and every seat in 0..players {
+      has_no_repeats(table.hands[seat])
+        and table.hands[seat].size == tricks - Int(has_played(table, seat))
+    }
+    and if table.called is some(card) { table.trick.is_empty() and tricks > card.suit.size }
+}
+
+spec fn has_played(table: Table, seat: Int) -> Bool {
+  end = table.leader + table.trick.size
+  table.leader <= seat < end or seat + table.hands.size < end
+}
+
+// The player whose turn it is has a card for this trick and each later one.
+pub proof fn hand_to_play(table: Table, left: Int) {
+  require is_even(table, left)
+  claim table.hands[table.seat()].size == (left + table.hands.size - 1) / table.hands.size
+
+  prove not has_played(table, table.seat())
+  prove table.hands[table.seat()].size == (left + table.hands.size - 1) / table.hands.size by {
+    cases table.hands.size
+  }
+}
+
+pub proof fn stays_even(table: Table, left: Int, card: Card) {
+  require is_even(table, left), table.hands[table.seat()].has(card)
+  claim left > 0 and is_even(table.after(card), left - 1)
+
+  hand_to_play(table, left)
+  piles.one_fewer(table.hands[table.seat()], card)
+  piles.filter_adds_no_repeats(table.hands[table.seat()], held => held != card)
+  prove left > 0 and is_even(table.after(card), left - 1) by { cases table.hands.size }
+}
+
+// Until the cards run out, there's always one that may be played.
+pub proof fn play_can_go_on(table: Table, left: Int) {
+  require is_even(table, left), left > 0
+  claim any card in table.hands[table.seat()] {
+    duties.duty_by_the_book(table.hands[table.seat()], table.trick, table.called, card) is none
+  }
+
+  hand = table.hands[table.seat()]
+  hand_to_play(table, left)
+  if table.called is some(called) {
+    duties.some_first_lead_is_legal(hand, called)
+  } else {
+    duties.some_card_is_legal(hand, table.trick)
+  }
+}
+
+// After a legal setup, every player starts with a card for each trick.
+pub proof fn opens_even(table: Table, deal: Deal) {
+  require deals.has_legal_setup(deal), opens(table, deal)
+  require every hand in table.hands { has_no_repeats(hand) }
+  claim is_even(table, 78 - deal.dog.size)
+
+  prove every seat in 0..deal.hands.size { table.hands[seat].size == deal.hands[seat].size } by {
+    if seat + 1 == deal.taker and deal.contract is :petite | :garde {
+      piles.repeats_in_two(deal.hands[seat], deal.dog)
+      piles.repeats_in_two(table.hands[seat], deal.discard)
+      piles.same_size(table.hands[seat] + deal.discard, deal.hands[seat] + deal.dog)
+    } else {
+      piles.same_size(table.hands[seat], deal.hands[seat])
+    }
+  }
+
+  prove is_even(table, 78 - deal.dog.size) by { cases deal.hands.size }
+}
+
+pub proof fn legal_play_stays_even(start: Table, left: Int, plays: [Card]) {
+  require is_even(start, left), are_legal(start, plays)
+  claim is_even(table_after(start, plays), left - plays.size)
+
+  if plays.last() is some(last) {
+    earlier = plays[..plays.size - 1]
+    prove duty_broken_at(start, plays, plays.size - 1) is none
+    prove every at in 0..earlier.size {
+      duty_broken_at(start, earlier, at) == duty_broken_at(start, plays, at)
+    }
+
+    legal_play_stays_even(start, left, earlier)
+    stays_even(table_after(start, earlier), left - earlier.size, last)
+  }
+}
