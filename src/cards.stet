@@ -1,5 +1,7 @@
 // The 78 cards of the French tarot deck, and how each is typed.
 
+import ./piles
+
 // The trumps count as a suit, and the Excuse as a suit of one card.
 pub table Suit | size: Int | letter: Str {
   spades       | 14        | "S"
@@ -38,6 +40,9 @@ pub proof fn deck_has_each_card_once() {
 // Returns the cards in the deck's order.
 pub fn in_order(cards: [Card]) -> List<Card> {
   claim is_permutation(result, cards)
+  claim if piles.has_no_repeats(cards) { piles.is_in_order(result) } by {
+    piles.reordered(result, cards)
+  }
 
   cards.sorted_by(card => (Int(card.suit), card.rank))
 }

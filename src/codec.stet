@@ -7,16 +7,21 @@
 
 part codec_proof
 
+must not panic
+
 import big { Nat }
 import ./cards { Card, deck }
 import ./deals { Contract, Deal, PlayerCount }
 import ./number { Choice, take_digit }
+import ./piles { has_no_repeats, is_in_order, is_within }
 import ./play { Table }
 import ./subsets
 
 // Returns the choices that made a deal, which has to be tidied and legal.
 pub fn choices_of(deal: Deal) -> List<Choice> {
   require deal.is_complete()
+  proved require deals.has_legal_setup(deal) and deals.is_tidy(deal)
+  proved require play.are_legal(Table(deal), deal.plays)
   claim spells(number.packed(result), deal, 0)
 
   bidding = bidding_choices(deal)
@@ -33,24 +38,62 @@ pub fn choices_of(deal: Deal) -> List<Choice> {
 // Takes a deal's choices from the number. Every number begins with those of some legal deal.
 pub fn take_deal(edit rest: Nat) -> Deal {
   claim spells(old rest.value(), result, rest.value())
+  claim deals.has_legal_setup(result) and result.is_complete()
+  claim play.are_legal(Table(result), result.plays)
 
-  players: PlayerCount = deals.min_players + take_index(edit rest, 3)
+  var deal = take_setup(edit rest)
+  spec setup = deal
+  deal.plays = take_plays(edit rest, Table(deal), deals.play_count(deal.hands.size))
+  prove Table(deal) == Table(setup)
+  prove after_setup(old rest.value(), deal) == after_setup(old rest.value(), setup)
+  deal
+}
+
+// Takes all that comes before the first card is played.
+fn take_setup(edit rest: Nat) -> Deal {
+  claim after_setup(old rest.value(), result) == rest.value()
+  claim deals.has_legal_setup(result)
+
+  Bidding { players, dealer, taker, contract, slam } = take_bidding(edit rest)
+
+  spec dealing = rest.value()
+  proof cards.deck_has_each_card_once()
+  dog = take_subset(edit rest, deck, deals.dog_size(players))
+  hands = take_hands(edit rest, without(deck, dog), players)
+  prove deals.is_dealt_fairly(hands, dog)
+
+  spec taking = rest.value()
+  calls = deals.possible_calls(players, hands[taker - 1])
+  called = calls[take_index(edit rest, calls.size)]
+  prove deals.is_legal_call(players, hands[taker - 1], called)
+  held = deals.with_dog(hands[taker - 1], dog)
+  proof piles.fits_in(hands[taker - 1], held)
+  discard = take_discard(edit rest, held, deals.discard_size(players, contract))
+  prove deals.is_legal_discard(hands[taker - 1] + dog, discard)
+
+  deal = Deal { dealer, taker, contract, slam, called, hands, dog, discard, plays: [] }
+
+  // Each stage has taken its own part of the number.
+  prove after_bidding(old rest.value(), bidding_of(deal)) == dealing
+  prove after_dealing(dealing, deal) == taking
+  prove after_taking(taking, deal) == rest.value()
+  deal
+}
+
+data Bidding { players: Int, dealer: Int, taker: Int, contract: Contract, slam: Bool }
+
+fn take_bidding(edit rest: Nat) -> Bidding {
+  claim after_bidding(old rest.value(), result) == rest.value()
+  claim 3 <= result.players <= 5
+    and 1 <= result.dealer <= result.players
+    and 1 <= result.taker <= result.players
+
+  players = deals.min_players + take_index(edit rest, 3)
   dealer = 1 + take_index(edit rest, players)
   taker = 1 + take_index(edit rest, players)
   contract = Contract.all[take_index(edit rest, Contract.all.size)]
   slam = take_index(edit rest, 2) == 1
-
-  dog = take_subset(edit rest, deck, deals.dog_size(players))
-  hands = take_hands(edit rest, without(deck, dog), players)
-
-  calls = deals.possible_calls(players, hands[taker - 1])
-  called = calls[take_index(edit rest, calls.size)]
-  held = deals.with_dog(hands[taker - 1], dog)
-  discard = take_discard(edit rest, held, deals.discard_size(players, contract))
-
-  var deal = Deal { dealer, taker, contract, slam, called, hands, dog, discard, plays: [] }
-  deal.plays = take_plays(edit rest, Table(deal), deals.play_count(players))
-  deal
+  Bidding { players, dealer, taker, contract, slam }
 }
 
 fn bidding_choices(deal: Deal) -> List<Choice> {
@@ -68,18 +111,28 @@ fn bidding_choices(deal: Deal) -> List<Choice> {
 }
 
 fn dealing_choices(deal: Deal) -> List<Choice> {
+  proved require deals.has_legal_setup(deal) and deals.is_tidy(deal)
   claim numbers_dealing(result, deal)
 
+  proof cards.deck_has_each_card_once()
   [subsets.choice_of(deck, deal.dog)] + hand_choices(without(deck, deal.dog), deal.hands)
 }
 
 fn hand_choices(pool: [Card], hands: [List<Card>]) -> List<Choice> {
+  proved require is_in_order(pool) and piles.are_separate(hands)
+  proved require every hand in hands {
+    is_in_order(hand) and is_within(hand, pool) and subsets.is_countable(pool.size, hand.size)
+  }
+
   claim numbers_hands(result, pool, hands)
 
   var choices = List<Choice>(), left = copy pool
   for at, hand in hands {
     invariant left == left_by(pool, hands[..at]) and numbers_hands(choices, pool, hands[..at])
+    invariant is_in_order(left) and left.size <= pool.size
+    invariant every later in at..hands.size { is_within(hands[later], left) }
 
+    proof piles.fits_in(hand, left)
     choices.push(subsets.choice_of(left, hand))
     left = without(left, hand)
   }
@@ -89,13 +142,27 @@ fn hand_choices(pool: [Card], hands: [List<Card>]) -> List<Choice> {
 
 fn take_hands(edit rest: Nat, pool: [Card], players: PlayerCount) -> List<List<Card>> {
   spec taken = hands_in(old rest.value(), pool, deals.hand_size(players), players)
+  proved require is_in_order(pool) and pool.size == deals.play_count(players)
   claim result == taken.hands and rest.value() == taken.rest
+  claim piles.are_separate(result)
+  claim every hand in result {
+    hand.size == deals.hand_size(players) and is_within(hand, pool)
+  }
 
   var hands = List<List<Card>>(), left = copy pool
   for done in 0..players {
     spec so_far = hands_in(old rest.value(), pool, deals.hand_size(players), done)
 
     invariant hands == so_far.hands and rest.value() == so_far.rest and left == left_by(pool, hands)
+    invariant is_in_order(left)
+      and is_within(left, pool)
+      and left.size == (players - done) * deals.hand_size(players)
+    invariant piles.are_separate(hands)
+    invariant every hand in hands {
+      hand.size == deals.hand_size(players)
+        and is_within(hand, pool)
+        and piles.are_apart(left, hand)
+    }
 
     hand = take_subset(edit rest, left, deals.hand_size(players))
     left = without(left, hand)
@@ -107,10 +174,16 @@ fn take_hands(edit rest: Nat, pool: [Card], players: PlayerCount) -> List<List<C
 
 fn taker_choices(deal: Deal) -> List<Choice> {
   require deal.is_seated()
+  proved require deals.has_legal_setup(deal) and deals.is_tidy(deal)
   claim numbers_taking(result, deal)
 
   hand = deal.hands[deal.taker - 1]
-  options = deals.discard_options(deals.with_dog(hand, deal.dog), deal.discard.size)
+  held = deals.with_dog(hand, deal.dog)
+  options = deals.discard_options(held, deal.discard.size)
+  prove deals.is_legal_discard(held, deal.discard)
+  proof piles.fits_in(hand, held)
+  proof deals.enough_to_discard(options, held, deal.discard.size)
+  proof deals.legal_is_an_option(options, held, deal.discard)
   [
     one_of(deals.possible_calls(deal.hands.size, hand), deal.called),
     // A tidied discard has its trumps last.
@@ -120,12 +193,21 @@ fn taker_choices(deal: Deal) -> List<Choice> {
 }
 
 fn take_discard(edit rest: Nat, held: [Card], size: Size) -> List<Card> {
+  proved require is_in_order(held) and size <= 6 and 15 <= held.size <= 78
+  spec taken = discard_in(old rest.value(), deals.discard_options(held, size))
+  claim result == taken.cards and rest.value() == taken.rest
+  claim result.size == size and deals.is_legal_discard(held, result)
+
   options = deals.discard_options(held, size)
+  proof deals.enough_to_discard(options, held, size)
   plain = take_subset(edit rest, options.plain, options.plain_count)
-  plain + take_subset(edit rest, options.trumps, options.trump_count)
+  trumps = take_subset(edit rest, options.trumps, options.trump_count)
+  proof deals.options_are_legal(options, held, size, plain, trumps)
+  plain + trumps
 }
 
 fn play_choices(take start: Table, plays: [Card]) -> List<Choice> {
+  proved require play.are_legal(start, plays)
   claim numbers_plays(result, old start, plays)
 
   var choices = List<Choice>(), table = start
@@ -144,7 +226,9 @@ fn play_choices(take start: Table, plays: [Card]) -> List<Choice> {
 
 fn take_plays(edit rest: Nat, take start: Table, count: Size) -> List<Card> {
   spec taken = plays_in(old rest.value(), old start, count)
+  proved require play.is_even(start, count)
   claim result == taken.cards and rest.value() == taken.rest
+  claim result.size == count and play.are_legal(old start, result)
 
   var plays = List<Card>(), table = start
   for done in 0..count {
@@ -152,7 +236,10 @@ fn take_plays(edit rest: Nat, take start: Table, count: Size) -> List<Card> {
 
     invariant plays == so_far.cards and rest.value() == so_far.rest
     invariant table == play.table_after(old start, plays)
+    invariant plays.size == done and play.are_legal(old start, plays)
 
+    proof play.legal_play_stays_even(old start, count, plays)
+    proof play.play_can_go_on(table, count - done)
     legal = table.legal_cards()
     card = legal[take_index(edit rest, legal.size)]
     plays.push(card)
@@ -162,16 +249,44 @@ fn take_plays(edit rest: Nat, take start: Table, count: Size) -> List<Card> {
   plays
 }
 
-fn without(pool: [Card], picked: [Card]) -> List<Card> { pool.filter(card => not picked.has(card)) }
+fn without(pool: [Card], picked: [Card]) -> List<Card> {
+  claim result == pool.filter(card => not picked.has(card))
+  claim if is_in_order(pool) { is_in_order(result) } by {
+    piles.filter_keeps_order(pool, card => not picked.has(card))
+  }
 
-fn option(index: Size, count: Size) -> Choice { Choice { index: u64(index), count: u64(count) } }
+  claim if is_in_order(pool) and has_no_repeats(picked) and is_within(picked, pool) {
+    result.size == pool.size - picked.size
+  } by {
+    piles.taken_out(pool, picked)
+  }
+
+  pool.filter(card => not picked.has(card))
+}
+
+fn option(index: Size, count: Size) -> Choice {
+  require index < count
+
+  Choice { index: u64(index), count: u64(count) }
+}
 
 fn one_of<T: Equal>(options: [T], picked: T) -> Choice {
+  proved require options.has(picked)
+
   option(options.find(picked) else panic("the deal is legal"), options.size)
 }
 
-fn take_index(edit rest: Nat, count: Size) -> Size { Int(take_digit(edit rest, u64(count))) }
+fn take_index(edit rest: Nat, count: Size) -> Size {
+  require count > 0
+
+  Int(take_digit(edit rest, u64(count)))
+}
 
 fn take_subset(edit rest: Nat, pool: [Card], size: Size) -> List<Card> {
+  proved require is_in_order(pool) and subsets.is_countable(pool.size, size)
+  spec taken = subset_in(old rest.value(), pool, size)
+  claim result == taken.cards and rest.value() == taken.rest
+  claim result.size == size and has_no_repeats(result) and is_within(result, pool)
+
   subsets.pick(pool, size, take_digit(edit rest, subsets.count(pool, size)))
 }

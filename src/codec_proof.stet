@@ -10,11 +10,17 @@ part of codec
 pub spec fn spells(whole: Int, deal: Deal, rest: Int) -> Bool {
   if not deal.is_seated() { return false }
 
-  dealing = after_bidding(whole, deal) else return false
-  taking = after_dealing(dealing, deal) else return false
-  playing = after_taking(taking, deal) else return false
+  playing = after_setup(whole, deal) else return false
   played = plays_in(playing, Table(deal), deals.play_count(deal.hands.size))
   played.cards == deal.plays and played.rest == rest
+}
+
+spec fn after_setup(whole: Int, deal: Deal) -> Int? {
+  if not deal.is_seated() { return none }
+
+  dealing = try after_bidding(whole, bidding_of(deal))
+  taking = try after_dealing(dealing, deal)
+  after_taking(taking, deal)
 }
 
 pub proof fn spells_one_deal(whole: Int, a: Deal, a_rest: Int, b: Deal, b_rest: Int) {
@@ -46,12 +52,22 @@ spec fn is_option(choice: Choice, index: Int, count: Int) -> Bool {
   choice.index == index and choice.count == count
 }
 
-spec fn after_bidding(whole: Int, deal: Deal) -> Int? {
-  dealer = try after_digit(whole, deal.hands.size - 3, 3)
-  taker = try after_digit(dealer, deal.dealer - 1, deal.hands.size)
-  contract = try after_digit(taker, deal.taker - 1, deal.hands.size)
-  slam = try after_digit(contract, Int(deal.contract), 4)
-  after_digit(slam, if deal.slam { 1 } else { 0 }, 2)
+spec fn bidding_of(deal: Deal) -> Bidding {
+  Bidding {
+    players: deal.hands.size,
+    dealer: deal.dealer,
+    taker: deal.taker,
+    contract: deal.contract,
+    slam: deal.slam,
+  }
+}
+
+spec fn after_bidding(whole: Int, bidding: Bidding) -> Int? {
+  dealer = try after_digit(whole, bidding.players - 3, 3)
+  taker = try after_digit(dealer, bidding.dealer - 1, bidding.players)
+  contract = try after_digit(taker, bidding.taker - 1, bidding.players)
+  slam = try after_digit(contract, Int(bidding.contract), 4)
+  after_digit(slam, if bidding.slam { 1 } else { 0 }, 2)
 }
 
 spec fn numbers_bidding(choices: [Choice], deal: Deal) -> Bool {
@@ -71,7 +87,7 @@ proof fn digit_comes_back(choices: [Choice], at: Size, later: [Choice]) {
 
 proof fn bidding_comes_back(deal: Deal, choices: [Choice], later: [Choice]) {
   require numbers_bidding(choices, deal)
-  claim after_bidding(number.packed(choices + later), deal) == number.packed(later)
+  claim after_bidding(number.packed(choices + later), bidding_of(deal)) == number.packed(later)
 
   // The five digits come back in turn.
   digit_comes_back(choices, 0, later)
@@ -154,6 +170,12 @@ proof fn dealing_comes_back(deal: Deal, choices: [Choice], later: [Choice]) {
 
 // The call and the discard.
 
+spec fn discard_in(whole: Int, options: deals.DiscardOptions) -> Taken {
+  plain = subset_in(whole, options.plain, options.plain_count)
+  trumps = subset_in(plain.rest, options.trumps, options.trump_count)
+  Taken { cards: plain.cards + trumps.cards, rest: trumps.rest }
+}
+
 spec fn after_taking(whole: Int, deal: Deal) -> Int? {
   require deal.is_seated()
 
@@ -165,9 +187,8 @@ spec fn after_taking(whole: Int, deal: Deal) -> Int? {
     deals.with_dog(hand, deal.dog),
     deals.discard_size(deal.hands.size, deal.contract),
   )
-  plain = subset_in(whole / calls.size, options.plain, options.plain_count)
-  trumps = subset_in(plain.rest, options.trumps, options.trump_count)
-  if plain.cards + trumps.cards == deal.discard { trumps.rest } else { none }
+  discard = discard_in(whole / calls.size, options)
+  if discard.cards == deal.discard { discard.rest } else { none }
 }
 
 spec fn numbers_taking(choices: [Choice], deal: Deal) -> Bool {

@@ -3,7 +3,7 @@
 part deals_proof
 
 import ./cards { Card, deck }
-import ./piles { are_apart, has_no_repeats, is_within }
+import ./piles { are_apart, has_no_repeats, is_in_order, is_within }
 
 pub table Contract | label: Str     | takes_dog: Bool {
   petite           | "petite"       | true
@@ -54,6 +54,7 @@ pub fn discard_size(players: PlayerCount, contract: Contract) -> Size {
 // Returns the same deal with its hands, dog and discard in the deck's order.
 pub fn Deal.tidied(self) -> Deal {
   claim is_same_deal(result, self)
+  claim if has_legal_setup(self) { is_tidy(result) }
   claim has_legal_setup(result) == has_legal_setup(self) by {
     if has_legal_setup(self) { order_keeps_setup_legal(self, result) }
     if has_legal_setup(result) { order_keeps_setup_legal(result, self) }
@@ -65,6 +66,12 @@ pub fn Deal.tidied(self) -> Deal {
     dog: cards.in_order(@dog),
     discard: cards.in_order(@discard),
   }
+}
+
+pub spec fn is_tidy(deal: Deal) -> Bool {
+  every hand in deal.hands { is_in_order(hand) }
+    and is_in_order(deal.dog)
+    and is_in_order(deal.discard)
 }
 
 // True if two deals differ only in the order of the cards within a hand, the dog or the discard.
@@ -88,6 +95,8 @@ pub fn possible_calls(players: PlayerCount, hand: [Card]) -> List<Card?> {
     every called: Card? { result.has(called) == is_legal_call(players, hand, called) }
   }
 
+  claim 1 <= result.size <= 78
+
   if players < 5 { return [none] }
 
   var lowest = cards.king
@@ -108,11 +117,13 @@ pub fn possible_calls(players: PlayerCount, hand: [Card]) -> List<Card?> {
 
 // Returns the taker's hand together with the dog, in the deck's order.
 pub fn with_dog(hand: [Card], dog: [Card]) -> List<Card> {
-  claim has_no_repeats(result)
+  claim has_no_repeats(result) and is_in_order(result)
   claim every card: Card { result.has(card) == (hand.has(card) or dog.has(card)) }
+  claim result.size <= 78
 
   proof cards.deck_has_each_card_once()
   proof piles.filter_adds_no_repeats(deck, card => hand.has(card) or dog.has(card))
+  proof piles.filter_keeps_order(deck, card => hand.has(card) or dog.has(card))
   deck.filter(card => hand.has(card) or dog.has(card))
 }
 
@@ -126,6 +137,12 @@ pub data DiscardOptions {
 
 // Kings and oudlers are never discarded, and trumps only when the other cards run out.
 pub fn discard_options(held: [Card], size: Size) -> DiscardOptions {
+  claim are_options(result, held, size)
+  claim if is_in_order(held) { is_in_order(result.plain) and is_in_order(result.trumps) } by {
+    piles.filter_keeps_order(held, card => card.is_plain() and card.rank != cards.king)
+    piles.filter_keeps_order(held, card => card.is_trump() and not card.is_oudler())
+  }
+
   plain = held.filter(card => card.is_plain() and card.rank != cards.king)
   trumps = held.filter(card => card.is_trump() and not card.is_oudler())
   plain_count = min(size, plain.size)
@@ -283,7 +300,7 @@ pub spec fn has_legal_setup(deal: Deal) -> Bool {
 }
 
 // The dog has six cards, or three if five play, and the players share the rest of the 78 equally.
-spec fn is_dealt_fairly(hands: [List<Card>], dog: [Card]) -> Bool {
+pub spec fn is_dealt_fairly(hands: [List<Card>], dog: [Card]) -> Bool {
   dog.size == (if hands.size == 5 { 3 } else { 6 })
     and every hand in hands { hand.size * hands.size + dog.size == 78 }
     and piles.are_separate(hands)
@@ -292,7 +309,7 @@ spec fn is_dealt_fairly(hands: [List<Card>], dog: [Card]) -> Bool {
 }
 
 // If five play, the taker calls a court card, and has to hold every court card of a higher rank.
-spec fn is_legal_call(players: Int, hand: [Card], called: Card?) -> Bool {
+pub spec fn is_legal_call(players: Int, hand: [Card], called: Card?) -> Bool {
   card = called else return players != 5
   players == 5
     and card.suit is not :trumps | :excuse
@@ -309,7 +326,7 @@ spec fn holds_all_four(hand: [Card], rank: Int) -> Bool {
     and hand.has(Card { suit: :clubs, rank })
 }
 
-spec fn is_legal_discard(held: [Card], discard: [Card]) -> Bool {
+pub spec fn is_legal_discard(held: [Card], discard: [Card]) -> Bool {
   has_no_repeats(discard)
     and is_within(discard, held)
     and every card in discard { is_small(card) }

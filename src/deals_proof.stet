@@ -66,3 +66,62 @@ proof fn order_keeps_dealing_fair(a: [List<Card>], a_dog: [Card], b: [List<Card>
     piles.reordered(a[seat], b[seat])
   }
 }
+
+// True if these are the options for a discard of `size` from the cards that are held.
+pub spec fn are_options(options: DiscardOptions, held: [Card], size: Int) -> Bool {
+  options.plain == held.filter(card => card.is_plain() and card.rank != cards.king)
+    and options.trumps == held.filter(card => card.is_trump() and not card.is_oudler())
+    and options.plain_count == min(size, options.plain.size)
+    and options.trump_count == size - options.plain_count
+}
+
+// Only seven cards are kings or oudlers, so a taker always has enough others to discard.
+pub proof fn enough_to_discard(options: DiscardOptions, held: [Card], size: Int) {
+  require are_options(options, held, size), has_no_repeats(held), size + 7 <= held.size
+  claim options.trump_count <= options.trumps.size
+
+  kept = held.filter(card => not is_small(card))
+  piles.filter_adds_no_repeats(held, card => not is_small(card))
+  pigeonhole_in_range(
+    kept,
+    card => if card.suit != :trumps { Int(card.suit) } else if card.rank == 1 { 4 } else { 6 },
+    0,
+    7,
+  )
+  prove kept.size + options.plain.size + options.trumps.size == held.size
+}
+
+// Any discard that's made from the options is legal.
+pub proof fn options_are_legal(
+  options: DiscardOptions,
+  held: [Card],
+  size: Int,
+  plain: [Card],
+  trumps: [Card],
+) {
+  require are_options(options, held, size), has_no_repeats(held)
+  require has_no_repeats(plain), is_within(plain, options.plain), plain.size == options.plain_count
+  require has_no_repeats(trumps),
+    is_within(trumps, options.trumps),
+    trumps.size == options.trump_count
+  claim is_legal_discard(held, plain + trumps)
+
+  piles.repeats_in_two(plain, trumps)
+  piles.fits_in(plain, options.plain)
+}
+
+// Any legal discard that's in the deck's order is made from the options, with its trumps last.
+pub proof fn legal_is_an_option(options: DiscardOptions, held: [Card], discard: [Card]) {
+  require are_options(options, held, discard.size), has_no_repeats(held)
+  require is_legal_discard(held, discard), is_in_order(discard)
+  claim is_within(discard[..options.plain_count], options.plain)
+  claim is_within(discard[options.plain_count..], options.trumps)
+
+  end = discard.find_where(card => card.suit == :trumps) else discard.size
+  prove is_within(discard[..end], options.plain)
+  prove is_within(discard[end..], options.trumps)
+  piles.fits_in(discard[..end], options.plain)
+  piles.filter_adds_no_repeats(held, card => card.is_plain() and card.rank != cards.king)
+  if end < discard.size { piles.fits_in(options.plain, discard[..end]) }
+  prove end == options.plain_count
+}

@@ -4,6 +4,13 @@ import ./cards { Card }
 
 pub spec fn has_no_repeats(pile: [Card]) -> Bool { pile.all_distinct(card => card) }
 
+// True if the cards are in the deck's order, with no repeats.
+pub spec fn is_in_order(pile: [Card]) -> Bool {
+  every at in 0..pile.size {
+    every earlier in 0..at { cards.place(pile[earlier]) < cards.place(pile[at]) }
+  }
+}
+
 pub spec fn is_within(pile: [Card], pool: [Card]) -> Bool {
   every card in pile { pool.has(card) }
 }
@@ -81,4 +88,20 @@ pub proof fn one_fewer(pile: [Card], card: Card) {
   filter_adds_no_repeats(pile, other => other != card)
   repeats_in_two(left, [card])
   same_size(left + [card], pile)
+}
+
+pub proof fn filter_keeps_order(pile: [Card], keep: fn(Card) -> Bool) {
+  require is_in_order(pile)
+  claim is_in_order(pile.filter(keep))
+}
+
+// Taking a pile out of a pool leaves the pool smaller by just that pile's size.
+pub proof fn taken_out(pool: [Card], pile: [Card]) {
+  require has_no_repeats(pool), has_no_repeats(pile), is_within(pile, pool)
+  claim pool.filter(card => not pile.has(card)).size == pool.size - pile.size
+
+  left = pool.filter(card => not pile.has(card))
+  filter_adds_no_repeats(pool, card => not pile.has(card))
+  repeats_in_two(left, pile)
+  same_size(left + pile, pool)
 }

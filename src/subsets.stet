@@ -3,19 +3,22 @@
 
 import ./cards { Card }
 import ./number { Choice }
+import ./piles { has_no_repeats, is_in_order, is_within }
 
 const max_pool = 78
 
 type Triangle = [[i128; max_pool + 1]; max_pool + 1]
 
 // Pascal's triangle, with zeros to the right of it.
-const triangle: Triangle = make_triangle()
+const triangle: Triangle = make_triangle() else panic("every entry fits")
 
-fn make_triangle() -> Triangle {
+fn make_triangle() -> Triangle? {
   var rows = [[i128(0); max_pool + 1]; max_pool + 1]
   for n in 0..=max_pool { rows[n][0] = 1 }
   for n in 1..=max_pool {
-    for k in 1..=n { rows[n][k] = rows[n - 1][k - 1] + rows[n - 1][k] }
+    for k in 1..=n {
+      rows[n][k] = try rows[n - 1][k - 1].checked_add(rows[n - 1][k])
+    }
   }
 
   rows
@@ -33,16 +36,23 @@ fn ways(n: Size, k: Size) -> i128 {
 // for 24 cards from 72, which fits only because the dog is picked first.
 pub fn count(pool: [Card], size: Size) -> u64 {
   require size <= pool.size <= max_pool
-  claim result == choose(pool.size, size)
+  proved require is_countable(pool.size, size)
+  claim result == choose(pool.size, size) and result > 0
 
+  proof count_fits(pool.size, size)
   u64.of(ways(pool.size, size)) else panic("the dog is picked before the hands")
 }
 
 // Returns the choice that picks these cards, which have to be in the pool, and in its order.
 pub fn choice_of(pool: [Card], picked: [Card]) -> Choice {
   require picked.size <= pool.size <= max_pool
+  proved require is_countable(pool.size, picked.size)
+  proved require is_in_order(pool) and is_in_order(picked) and is_within(picked, pool)
   claim picks(result, pool, picked)
 
+  proof drawn_in_order(pool, picked)
+  proof rank_comes_back(pool, picked)
+  proof count_fits(pool.size, picked.size)
   var index: i128 = 0, done = 0
   for at, card in pool {
     invariant rank(pool, picked) == index + rank(pool[at..], picked[done..])
@@ -58,7 +68,6 @@ pub fn choice_of(pool: [Card], picked: [Card]) -> Choice {
   }
 
   if done < picked.size { panic("the cards were picked from the pool") }
-  proof rank_comes_back(pool, picked)
   Choice { index: u64(index), count: count(pool, picked.size) }
 }
 
@@ -66,7 +75,10 @@ pub fn choice_of(pool: [Card], picked: [Card]) -> Choice {
 pub fn pick(pool: [Card], size: Size, index: u64) -> List<Card> {
   require size <= pool.size <= max_pool
   claim result == picked_by(pool, size, index)
+  claim if index < choose(pool.size, size) { result.size == size }
+  claim is_within(result, pool) and if has_no_repeats(pool) { has_no_repeats(result) }
 
+  proof picks_from_the_pool(pool, size, index)
   var picked = List<Card>(), left: i128 = index
   for at, card in pool {
     invariant picked_by(pool, size, index)
@@ -86,6 +98,11 @@ pub spec fn picks(choice: Choice, pool: [Card], picked: [Card]) -> Bool {
     and picked_by(pool, picked.size, choice.index) == picked
 }
 
+// True of the sizes whose count of ways fits in a choice. That covers every pile of a deal.
+pub spec fn is_countable(pool: Int, size: Int) -> Bool {
+  0 <= size <= pool <= max_pool and (size <= 18 or (size <= 24 and pool <= 72))
+}
+
 pub spec fn choose(n: Int, k: Int) -> Int {
   claim result >= 0
 
@@ -102,6 +119,8 @@ pub spec fn picked_by(pool: [Card], size: Int, index: Int) -> [Card] {
 }
 
 spec fn rank(pool: [Card], picked: [Card]) -> Int {
+  claim result >= 0
+
   if picked.is_empty() or pool.is_empty() { return 0 }
   if pool[0] == picked[0] { return rank(pool[1..], picked[1..]) }
   choose(pool.size - 1, picked.size - 1) + rank(pool[1..], picked)
@@ -111,6 +130,31 @@ spec fn rank(pool: [Card], picked: [Card]) -> Int {
 spec fn is_drawn(pool: [Card], picked: [Card]) -> Bool {
   if picked.is_empty() or pool.is_empty() { return picked.is_empty() }
   is_drawn(pool[1..], if pool[0] == picked[0] { picked[1..] } else { picked })
+}
+
+proof fn drawn_in_order(pool: [Card], picked: [Card]) {
+  require is_in_order(pool), is_in_order(picked), is_within(picked, pool)
+  claim is_drawn(pool, picked)
+
+  if not picked.is_empty() {
+    drawn_in_order(pool[1..], if pool[0] == picked[0] { picked[1..] } else { picked })
+  }
+}
+
+proof fn picks_from_the_pool(pool: [Card], size: Int, index: Int) {
+  require size >= 0, index >= 0
+  claim if index < choose(pool.size, size) { picked_by(pool, size, index).size == size }
+  claim is_within(picked_by(pool, size, index), pool)
+  claim if has_no_repeats(pool) { has_no_repeats(picked_by(pool, size, index)) }
+
+  if size > 0 and not pool.is_empty() {
+    taking_it = choose(pool.size - 1, size - 1)
+    if index >= taking_it {
+      picks_from_the_pool(pool[1..], size, index - taking_it)
+    } else {
+      picks_from_the_pool(pool[1..], size - 1, index)
+    }
+  }
 }
 
 proof fn rank_comes_back(pool: [Card], picked: [Card]) {
@@ -129,8 +173,11 @@ const is_pascals: Bool = follows_pascals_rule(triangle)
 fn follows_pascals_rule(rows: Triangle) -> Bool {
   every n in 0..=max_pool {
     every k in 0..=max_pool {
-      rows[n][k]
-        == if k == 0 { 1 } else if n == 0 { 0 } else { rows[n - 1][k - 1] + rows[n - 1][k] }
+      if k == 0 or n == 0 {
+        rows[n][k] == if k == 0 { 1 } else { 0 }
+      } else {
+        rows[n - 1][k - 1].checked_add(rows[n - 1][k]) == rows[n][k]
+      }
     }
   }
 }
@@ -152,4 +199,19 @@ proof fn rule_gives_choose(rows: Triangle, n: Size, k: Size) {
     rule_gives_choose(rows, n - 1, k - 1)
     rule_gives_choose(rows, n - 1, k)
   }
+}
+
+proof fn more_cards_more_ways(fewer: Int, more: Int, size: Int) {
+  require 0 <= size <= fewer <= more
+  claim 1 <= choose(fewer, size) <= choose(more, size)
+}
+
+proof fn count_fits(pool: Int, size: Int) {
+  require is_countable(pool, size)
+  claim 1 <= choose(pool, size) < 1 << 64
+
+  largest = if size <= 18 { max_pool } else { 72 }
+  more_cards_more_ways(pool, largest, size)
+  triangle_is_right(largest, size)
+  prove triangle[largest][size] < 1 << 64 by { cases size }
 }
