@@ -5,14 +5,14 @@
 // Codes that were shared have to keep their meaning, so that order must never change, and nor may
 // the options for any choice.
 
-part codec_proof
+part codec_proof, codec_size
 
 must not panic
 
 import big { Nat }
 import ./cards { Card, deck }
 import ./deals { Contract, Deal, PlayerCount }
-import ./number { Choice, take_digit }
+import ./number { Choice, combinations, take_digit }
 import ./piles { has_no_repeats, is_in_order, is_within }
 import ./play { Table }
 import ./subsets
@@ -23,6 +23,7 @@ pub fn choices_of(deal: Deal) -> List<Choice> {
   proved require deals.has_legal_setup(deal) and deals.is_tidy(deal)
   proved require play.are_legal(Table(deal), deal.plays)
   claim spells(number.packed(result), deal, 0)
+  claim number.packed(result) < number_limit()
 
   bidding = bidding_choices(deal)
   dealing = dealing_choices(deal)
@@ -32,6 +33,7 @@ pub fn choices_of(deal: Deal) -> List<Choice> {
   proof taking_comes_back(deal, taking, playing)
   proof dealing_comes_back(deal, dealing, taking + playing)
   proof bidding_comes_back(deal, bidding, dealing + (taking + playing))
+  proof deal_is_limited(deal, bidding, dealing, taking, playing)
   bidding + (dealing + (taking + playing))
 }
 
@@ -99,6 +101,10 @@ fn take_bidding(edit rest: Nat) -> Bidding {
 fn bidding_choices(deal: Deal) -> List<Choice> {
   require deal.is_seated()
   claim numbers_bidding(result, deal)
+  claim combinations(result) < 1 << 10 by {
+    cases deal.hands.size
+    unfold combinations(result) 6
+  }
 
   players = deal.hands.size
   [
@@ -113,6 +119,8 @@ fn bidding_choices(deal: Deal) -> List<Choice> {
 fn dealing_choices(deal: Deal) -> List<Choice> {
   proved require deals.has_legal_setup(deal) and deals.is_tidy(deal)
   claim numbers_dealing(result, deal)
+  claim result.size == deal.hands.size + 1 and result[0].count == subsets.choose(78, deal.dog.size)
+  claim counts_hands(result[1..], 78 - deal.dog.size, deals.hand_size(deal.hands.size))
 
   proof cards.deck_has_each_card_once()
   [subsets.choice_of(deck, deal.dog)] + hand_choices(without(deck, deal.dog), deal.hands)
@@ -124,12 +132,15 @@ fn hand_choices(pool: [Card], hands: [List<Card>]) -> List<Choice> {
     is_in_order(hand) and is_within(hand, pool) and subsets.is_countable(pool.size, hand.size)
   }
 
+  proved require not hands.is_empty() and every hand in hands { hand.size == hands[0].size }
   claim numbers_hands(result, pool, hands)
+  claim result.size == hands.size and counts_hands(result, pool.size, hands[0].size)
 
   var choices = List<Choice>(), left = copy pool
   for at, hand in hands {
     invariant left == left_by(pool, hands[..at]) and numbers_hands(choices, pool, hands[..at])
-    invariant is_in_order(left) and left.size <= pool.size
+    invariant is_in_order(left) and left.size == pool.size - at * hands[0].size
+    invariant choices.size == at and counts_hands(choices, pool.size, hands[0].size)
     invariant every later in at..hands.size { is_within(hands[later], left) }
 
     proof piles.fits_in(hand, left)
@@ -176,6 +187,7 @@ fn taker_choices(deal: Deal) -> List<Choice> {
   require deal.is_seated()
   proved require deals.has_legal_setup(deal) and deals.is_tidy(deal)
   claim numbers_taking(result, deal)
+  claim combinations(result) < 1 << 65 by { taking_is_limited(result) }
 
   hand = deal.hands[deal.taker - 1]
   held = deals.with_dog(hand, deal.dog)
@@ -184,6 +196,8 @@ fn taker_choices(deal: Deal) -> List<Choice> {
   proof piles.fits_in(hand, held)
   proof deals.enough_to_discard(options, held, deal.discard.size)
   proof deals.legal_is_an_option(options, held, deal.discard)
+  proof subsets.small_piles_are_few(options.plain.size, options.plain_count)
+  proof subsets.small_piles_are_few(options.trumps.size, options.trump_count)
   [
     one_of(deals.possible_calls(deal.hands.size, hand), deal.called),
     // A tidied discard has its trumps last.
@@ -207,8 +221,9 @@ fn take_discard(edit rest: Nat, held: [Card], size: Size) -> List<Card> {
 }
 
 fn play_choices(take start: Table, plays: [Card]) -> List<Choice> {
-  proved require play.are_legal(start, plays)
+  proved require play.are_legal(start, plays) and play.is_even(start, plays.size)
   claim numbers_plays(result, old start, plays)
+  claim result.size == plays.size and counts_plays(result, plays.size, (old start).hands.size)
 
   var choices = List<Choice>(), table = start
   for at, card in plays {
@@ -216,7 +231,12 @@ fn play_choices(take start: Table, plays: [Card]) -> List<Choice> {
 
     // Each card so far is numbered among those that were legal at its turn.
     invariant numbers_plays(choices, old start, plays[..at])
+    invariant table.hands.size == (old start).hands.size
+    invariant choices.size == at and counts_plays(choices, plays.size, table.hands.size)
 
+    proof play.legal_so_far(old start, plays, at)
+    proof play.legal_play_stays_even(old start, plays.size, plays[..at])
+    proof play.hand_to_play(table, plays.size - at)
     choices.push(one_of(table.legal_cards(), card))
     table = table.after(card)
   }

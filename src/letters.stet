@@ -1,5 +1,7 @@
 // Writes a number in base 26, with A for 0, and with three letters' worth of protection from typos.
 
+must not panic
+
 import big { Nat }
 import ./number { Choice, put_digit, take_digit }
 
@@ -27,6 +29,7 @@ pub BadCode is Shown {
 
 // Returns the number's code, in capitals.
 pub fn write(take value: Nat) -> Text {
+  proved require value.value() * check_prime + 1 < 26.power(max_letters)
   claim is_code_for(result, old value.value())
   claim every letter in result.bytes { 'A' <= letter <= 'Z' }
 
@@ -39,6 +42,7 @@ pub fn write(take value: Nat) -> Text {
     code.insert(0, 'A' + u8(take_digit(edit rest, 26)))
   }
 
+  proof few_capitals(whole, max_letters)
   if code.size > max_letters { panic("no deal needs this many letters") }
   proof capitals_are_bare(code)
   code.into_text() else panic("capitals are text")
@@ -126,6 +130,13 @@ spec fn capitals(value: Int) -> [u8] {
   claim if value >= 0 { base_26(result) == value }
 
   if value <= 0 { [] } else { capitals(value / 26) + ['A' + u8(value % 26)] }
+}
+
+proof fn few_capitals(value: Int, count: Int) {
+  require count >= 0, value < 26.power(count)
+  claim capitals(value).size <= count
+
+  if value > 0 { few_capitals(value / 26, count - 1) }
 }
 
 proof fn capitals_are_bare(code: [u8]) {

@@ -49,3 +49,17 @@ pub proof fn first_comes_back(first: Choice, rest: [Choice]) {
 pub proof fn forced_choices_are_free(choices: [Choice]) {
   claim packed(choices) == packed(choices.filter(choice => choice.count > 1))
 }
+
+// How many different runs of choices have these counts.
+pub spec fn combinations(choices: [Choice]) -> Int {
+  claim packed(choices) < result
+
+  first = choices.first() else return 1
+  first.count * combinations(choices[1..])
+}
+
+pub proof fn combinations_multiply(a: [Choice], b: [Choice]) {
+  claim combinations(a + b) == combinations(a) * combinations(b)
+
+  if not a.is_empty() { combinations_multiply(a[1..], b) }
+}

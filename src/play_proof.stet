@@ -156,6 +156,15 @@ pub proof fn opens_even(table: Table, deal: Deal) {
   prove is_even(table, 78 - deal.dog.size) by { cases deal.hands.size }
 }
 
+pub proof fn legal_so_far(start: Table, plays: [Card], end: Int) {
+  require are_legal(start, plays), 0 <= end <= plays.size
+  claim are_legal(start, plays[..end])
+
+  prove every at in 0..end {
+    duty_broken_at(start, plays[..end], at) == duty_broken_at(start, plays, at)
+  }
+}
+
 pub proof fn legal_play_stays_even(start: Table, left: Int, plays: [Card]) {
   require is_even(start, left), are_legal(start, plays)
   claim is_even(table_after(start, plays), left - plays.size)
@@ -163,10 +172,7 @@ pub proof fn legal_play_stays_even(start: Table, left: Int, plays: [Card]) {
   if plays.last() is some(last) {
     earlier = plays[..plays.size - 1]
     prove duty_broken_at(start, plays, plays.size - 1) is none
-    prove every at in 0..earlier.size {
-      duty_broken_at(start, earlier, at) == duty_broken_at(start, plays, at)
-    }
-
+    legal_so_far(start, plays, earlier.size)
     legal_play_stays_even(start, left, earlier)
     stays_even(table_after(start, earlier), left - earlier.size, last)
   }

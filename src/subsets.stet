@@ -182,7 +182,7 @@ fn follows_pascals_rule(rows: Triangle) -> Bool {
   }
 }
 
-proof fn triangle_is_right(n: Size, k: Size) {
+pub proof fn triangle_is_right(n: Size, k: Size) {
   require n <= max_pool, k <= max_pool
   claim triangle[n][k] == choose(n, k)
 
@@ -214,4 +214,13 @@ proof fn count_fits(pool: Int, size: Int) {
   more_cards_more_ways(pool, largest, size)
   triangle_is_right(largest, size)
   prove triangle[largest][size] < 1 << 64 by { cases size }
+}
+
+pub proof fn small_piles_are_few(pool: Int, size: Int) {
+  require 0 <= size <= 6, size <= pool <= max_pool
+  claim choose(pool, size) < 1 << 28
+
+  more_cards_more_ways(pool, max_pool, size)
+  triangle_is_right(max_pool, size)
+  prove triangle[max_pool][size] < 1 << 28 by { cases size }
 }
