@@ -1,5 +1,9 @@
 // Packs a complete French tarot deal and its play into a short code of letters.
 
+// A panic would end the club's scoring program. These two lines cover all that the library calls.
+must not panic
+must terminate
+
 import ./src/cards { Card }
 import ./src/codec
 import ./src/deals { Deal, Fault }

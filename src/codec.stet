@@ -7,8 +7,6 @@
 
 part codec_proof, codec_size
 
-must not panic
-
 import big { Nat }
 import ./cards { Card, deck }
 import ./deals { Contract, Deal, PlayerCount }
@@ -19,7 +17,8 @@ import ./subsets
 
 // Returns the choices that made a deal, which has to be tidied and legal.
 pub fn choices_of(deal: Deal) -> List<Choice> {
-  require deal.is_complete()
+  require deal.is_seated()
+  proved require deal.is_complete()
   proved require deals.has_legal_setup(deal) and deals.is_tidy(deal)
   proved require play.are_legal(Table(deal), deal.plays)
   claim spells(number.packed(result), deal, 0)

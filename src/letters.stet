@@ -1,7 +1,5 @@
 // Writes a number in base 26, with A for 0, and with three letters' worth of protection from typos.
 
-must not panic
-
 import big { Nat }
 import ./number { Choice, put_digit, take_digit }
 
@@ -37,6 +35,7 @@ pub fn write(take value: Nat) -> Text {
   put_digit(edit rest, Choice { index: 1, count: check_prime })
   spec whole = rest.value()
   while not rest.is_zero() {
+    decreases rest.value()
     invariant capitals(rest.value()) + code == capitals(whole)
 
     code.insert(0, 'A' + u8(take_digit(edit rest, 26)))

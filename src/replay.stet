@@ -25,6 +25,7 @@ pub data Replay {
 
 pub fn of(take deal: Deal) -> Replay {
   require deal.is_seated()
+  proved require deal.is_complete()
   claim result.deal == old deal
 
   partner = partner_of(deal)
@@ -42,6 +43,7 @@ fn partner_of(deal: Deal) -> Int? {
 
 fn tricks_of(deal: Deal, partner: Int?) -> List<Trick> {
   require deal.is_seated()
+  proved require deal.is_complete()
 
   var tricks = List<Trick>(), table = Table(deal)
   for trick in deal.plays.chunks(deal.hands.size) {
@@ -60,6 +62,8 @@ fn tricks_of(deal: Deal, partner: Int?) -> List<Trick> {
 
 // The Excuse wins the last trick if it's led by a side that has won all the others.
 fn award_excuse(edit tricks: [Trick], taker: Int, partner: Int?) {
+  require not tricks.is_empty(), not tricks[tricks.size - 1].plays.is_empty()
+
   last = tricks.size - 1
   lead = tricks[last].plays[0]
   leads_for_taker = lead.player == taker or lead.player == partner
