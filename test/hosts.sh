@@ -3,11 +3,14 @@
 set -eu
 
 stet build --lib c tarot.stet -o dist/c
-for program in dealcode test_tarot; do
-  cc -O2 -Wall -Wextra -iquote dist/c hosts/c/$program.c dist/c/tarot_rt.c dist/c/libtarot.a -pthread -o dist/$program
+megabytes=$(tr '\n' ' ' < README.md | sed -n 's/.*give it \([0-9][0-9]*\) MB of stack.*/\1/p')
+for program in dealcode test_tarot test_stack; do
+  cc -O2 -Wall -Wextra -DPROMISED_STACK="(${megabytes:?README.md should give the stack} * 1024 * 1024)" \
+    -iquote dist/c hosts/c/$program.c dist/c/tarot_rt.c dist/c/libtarot.a -pthread -o dist/$program
 done
 
 dist/test_tarot "$(dist/dealcode encode < examples/four.txt)"
+dist/test_stack $(for deal in examples/*.txt; do dist/dealcode encode < "$deal"; done)
 
 for deal in examples/*.txt; do
   code=$(dist/dealcode encode < "$deal")
