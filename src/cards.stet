@@ -79,8 +79,54 @@ const names: List<Text> = deck.map(card => "{card}")
 
 // Returns the card with this name, such as "10H", "KS", "T21" or "EX", in either case.
 pub fn parse(word: [u8]) -> Card? {
+  claim every card: Card { (result == card) == is_name_of(word, card) }
+
+  proof deck_has_each_card_once()
+  proof names_are_right()
   deck[try names.find_where(name => name.bytes.equals_no_case_ascii(word))]
 }
 
 // Returns the cards' names, with spaces between them.
 pub fn listed(cards: [Card]) -> Text { cards.map(card => "{card}").join(" ") }
+
+// True if the word is this card's name, in either case.
+pub spec fn is_name_of(word: [u8], card: Card) -> Bool {
+  word.lower_ascii() == name_in_lower_case(card)
+}
+
+spec fn name_in_lower_case(card: Card) -> [u8] {
+  number = signed_decimal(card.rank)
+  rank = if card.rank <= 10 {
+    number
+  } else if card.rank == 11 {
+    ['j']
+  } else if card.rank == 12 {
+    ['n']
+  } else if card.rank == 13 {
+    ['q']
+  } else {
+    ['k']
+  }
+
+  match card.suit {
+    :spades => rank + ['s']
+    :hearts => rank + ['h']
+    :diamonds => rank + ['d']
+    :clubs => rank + ['c']
+    :trumps => ['t'] + number
+    :excuse => ['e', 'x']
+  }
+}
+
+proof fn names_are_right() {
+  claim names.size == 78
+  claim every at in 0..78 {
+    names[at].bytes.lower_ascii() == name_in_lower_case(deck[at])
+  }
+
+  claim every a: Card {
+    every b: Card {
+      if name_in_lower_case(a) == name_in_lower_case(b) { a == b }
+    }
+  }
+}
