@@ -1,6 +1,8 @@
 // Reads and writes a deal as it is typed, with a line such as "hand 2: 1S KH T21" for each part.
 // README.md describes the form. Whether the deal is legal is decided elsewhere.
 
+part typed_form, typed_proof
+
 import ./cards { Card }
 import ./deals { Contract, Deal }
 
@@ -36,17 +38,33 @@ const byte_order_mark = "\u{feff}"
 
 // This takes bytes, so that a comment may be in any encoding.
 pub fn read(text: [u8]) -> Deal fails Typo {
+  claim succeeds == is_well_formed(text)
+  claim if succeeds { says(text, result) }
+
+  spec lines = lines_of(text)
   var draft = Draft {}
   for at, whole_line in (text.strip_prefix(byte_order_mark) else text).split('\n').list() {
+    invariant are_readable(lines[..at]) and draft.has_read(lines[..at])
+
     content = whole_line.cut('#').0.trim()
-    if content.is_empty() { continue }
-    draft.add_line(at + 1, content) catch bad { fail Typo { line: at + 1, reason: bad.reason } }
+    prove content == lines[at] and lines[..at + 1] == lines[..at] + [content]
+    spec before = draft
+    proof counts_agree(before, lines[..at], content)
+    if not content.is_empty() {
+      draft.add_line(at + 1, content) catch bad { fail Typo { line: at + 1, reason: bad.reason } }
+    }
+
+    proof one_more_line(before, draft, lines[..at], content)
   }
 
   draft.finish()
 }
 
 fn Draft.add_line(edit self, line: Int, content: [u8]) fails BadLine {
+  proved require not content.is_empty()
+  claim succeeds == is_readable(content, (old self).count_of(part_of(content)))
+  claim if succeeds { @adds_to(old self, part_of(content), value_of(content)) }
+
   (before, after) = content.cut(':')
   value = after else fail BadLine { reason: "there's no colon" }
   label = normalized(before)
@@ -71,6 +89,14 @@ fn Draft.add_line(edit self, line: Int, content: [u8]) fails BadLine {
 }
 
 fn Draft.finish(take self) -> Deal fails Typo {
+  claim every lines: List<List<u8>> {
+    if (old self).has_read(lines) {
+      succeeds == is_whole(lines) and if succeeds { gives(lines, result) }
+    }
+  } by {
+    same_plays((old self).tricks, values_for(lines, :trick))
+  }
+
   dealer = @dealer else fail missing("dealer")
   taker = @taker else fail missing("taker")
   contract = @contract else fail missing("contract")
@@ -110,17 +136,24 @@ fn set_once<T: Owned>(edit slot: T?, take value: T, label: Str) fails BadLine {
 }
 
 fn check_next(label: Str, kind: Str, next: Int) fails BadLine {
+  proved require label.starts_with(kind)
+  claim succeeds == (number_in(label.bytes.strip_prefix(kind) else []) == next)
+
   if label.trim_prefix(kind).trim().to_int() != next {
     fail BadLine { reason: "the next {kind} should be \"{kind} {next}\"" }
   }
 }
 
 fn read_player(value: [u8]) -> Int fails BadLine {
+  claim if succeeds { number_in(value) == result } else { number_in(value) is none }
+
   value.trim().to_int()
     else fail BadLine { reason: "{quoted(value.trim())} isn't a player's number" }
 }
 
 fn read_contract(value: [u8]) -> Contract fails BadLine {
+  claim if succeeds { contract_in(value) == result } else { contract_in(value) is none }
+
   name = normalized(value)
   if name == "prise" { return :petite }
   Contract.all.first_where(contract => contract.label == name)
@@ -128,6 +161,8 @@ fn read_contract(value: [u8]) -> Contract fails BadLine {
 }
 
 fn read_yes_or_no(value: [u8]) -> Bool fails BadLine {
+  claim if succeeds { answer_in(value) == result } else { answer_in(value) is none }
+
   match normalized(value) {
     "yes" => true
     "no" => false
@@ -136,15 +171,25 @@ fn read_yes_or_no(value: [u8]) -> Bool fails BadLine {
 }
 
 fn read_card(word: [u8]) -> Card fails BadLine {
+  claim if succeeds { card_named(word) == result } else { card_named(word) is none }
+
+  proof cards.deck_has_each_card_once()
   cards.parse(word) else fail BadLine { reason: "{quoted(word)} isn't a card" }
 }
 
 fn read_cards(value: [u8]) -> List<Card> fails BadLine {
+  claim succeeds == has_only_cards(value)
+  claim if succeeds { result == cards_in(value) } by { each_word_is_a_card(words_in(value)) }
+
   value.replace(",", " ").words().map(word => read_card(word))
 }
 
 // Returns the words in lower case, with one space between them.
-fn normalized(words: [u8]) -> Text { words.utf8_lossy().lower_ascii().words().list().join(" ") }
+fn normalized(words: [u8]) -> Text {
+  claim result == wording(words)
+
+  words.utf8_lossy().lower_ascii().words().list().join(" ")
+}
 
 // Quotes the start of what was typed, without anything that could upset a terminal.
 fn quoted(typed: [u8]) -> Text {
