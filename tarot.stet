@@ -28,6 +28,16 @@ pub Refusal is Shown {
 
 // Reads a typed deal and its tricks, checks them, and returns their code.
 export fn encode(text: [u8]) -> Text fails Refusal {
+  claim (fails :unreadable(_)) == not typed.is_well_formed(text)
+
+  // A text in the typed form gets the code or the refusal of the deal that it says.
+  claim if typed.is_well_formed(text) {
+    deal = typed.read(text)
+    typed.says(text, deal)
+      and (if encode_deal(deal) returns code { succeeds and result == code })
+      and (if encode_deal(deal) fails refusal { fails refusal })
+  }
+
   encode_deal(typed.read(text) catch typo { fail :unreadable(typo) })
 }
 
@@ -42,23 +52,25 @@ export fn decode(code: [u8]) -> Replay fails BadCode {
     letters.passes_the_check(code) and is_code_of(code, result.deal)
   }
 
+  // Not even a made-up code shows an illegal deal.
+  claim if succeeds { is_legal(result.deal) }
+
   replay.of(decode_deal(code))
 }
 
 // Checks a deal and returns its code, in capitals. The order of the cards in a hand, the dog or the
 // discard doesn't matter.
 export fn encode_deal(deal: Deal) -> Text fails Refusal {
+  claim succeeds == is_legal(deal)
   claim if succeeds { is_code_of(result, deal.tidied()) }
 
-  claim if not deals.has_legal_setup(deal) { fails :bad_deal(_) }
-
-  // After a legal setup, the first illegal card is refused, and a whole legal play never is.
-  claim if deals.has_legal_setup(deal) {
-    if play.are_legal(Table(deal), deal.plays) {
-      succeeds == (deal.plays.size + deal.dog.size == 78)
-    } else {
-      fails :illegal_play(_)
-    }
+  // A fault in the setup comes first, then an illegal card, and then a play that stops early.
+  claim if not deals.has_legal_setup(deal) {
+    fails :bad_deal(_)
+  } else if not play.are_legal(Table(deal), deal.plays) {
+    fails :illegal_play(_)
+  } else {
+    succeeds or fails :bad_deal(:unfinished(_))
   }
 
   claim if fails :illegal_play(offense) {
@@ -86,6 +98,7 @@ fn decode_deal(code: [u8]) -> Deal fails BadCode {
   }
 
   claim if succeeds { letters.passes_the_check(code) and is_code_of(code, result) }
+  claim if succeeds { is_legal(result) }
 
   var rest = letters.read(code)
   spec whole = rest.value()
@@ -109,6 +122,13 @@ export fn bad_code_message(problem: BadCode) -> Text { "{problem}" }
 // Returns a card's name as it is typed, such as "10H", "KS", "T21" or "EX".
 export fn card_name(card: Card) -> Text { "{card}" }
 
+// True if the setup keeps to the rules, no card breaks a duty, and the hands are played out.
+spec fn is_legal(deal: Deal) -> Bool {
+  deals.has_legal_setup(deal)
+    and play.are_legal(Table(deal), deal.plays)
+    and deal.plays.size + deal.dog.size == 78
+}
+
 spec fn is_code_of(code: [u8], deal: Deal) -> Bool {
   value = letters.base_26(letters.bare(code)) / letters.check_prime
   letters.is_code_for(code, value) and codec.spells(value, deal, 0)
@@ -117,35 +137,28 @@ spec fn is_code_of(code: [u8], deal: Deal) -> Bool {
 // Decoding restores every hand, the dog, the discard and every played card.
 pub proof fn decoding_restores_the_deal(deal: Deal) {
   claim if encode_deal(deal) returns code {
-    if decode(code) returns shown {
-      shown.deal == deal.tidied() and deals.is_same_deal(shown.deal, deal)
-    }
+    decode(code).deal == deal.tidied() and deals.is_same_deal(decode(code).deal, deal)
   }
+}
 
-  claim if encode_deal(deal) returns code {
-    if decode(code) fails { false }
+// The same goes for a deal that was typed.
+pub proof fn decoding_restores_what_was_typed(text: [u8]) {
+  claim if encode(text) returns code {
+    typed.says(text, typed.read(text)) and deals.is_same_deal(decode(code).deal, typed.read(text))
   }
 }
 
 // The code may be copied out in any case, and with any white space and hyphens.
 pub proof fn a_copy_shows_the_same_deal(code: [u8], copied: [u8]) {
   require letters.is_copy_of(copied, code)
-  claim if decode(code) returns shown {
-    if decode(copied) returns again { again.deal == shown.deal }
-  }
-
-  claim if decode(code) succeeds {
-    if decode(copied) fails { false }
-  }
+  claim if decode(code) returns shown { decode(copied).deal == shown.deal }
 }
 
 // If one letter of a code is replaced by another, it's refused, however either of them is spaced
 // and whatever its case.
 pub proof fn wrong_letter_is_noticed(code: [u8], mistyped: [u8], at: Size) {
   require letters.differ_in_one(letters.bare(code), letters.bare(mistyped), at)
-  claim if decode(code) succeeds {
-    if decode(mistyped) succeeds { false }
-  }
+  claim if decode(code) succeeds { decode(mistyped) fails }
 
   letters.typo_fails_the_check(code, mistyped, at)
 }
@@ -153,9 +166,7 @@ pub proof fn wrong_letter_is_noticed(code: [u8], mistyped: [u8], at: Size) {
 // The same goes for two different neighbors that are swapped, even across a space or a hyphen.
 pub proof fn swap_is_noticed(code: [u8], mistyped: [u8], at: Size) {
   require letters.differ_by_a_swap(letters.bare(code), letters.bare(mistyped), at)
-  claim if decode(code) succeeds {
-    if decode(mistyped) succeeds { false }
-  }
+  claim if decode(code) succeeds { decode(mistyped) fails }
 
   letters.typo_fails_the_check(code, mistyped, at)
 }
