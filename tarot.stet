@@ -54,6 +54,7 @@ export fn decode(code: [u8]) -> Replay fails BadCode {
 
   // Not even a made-up code shows an illegal deal.
   claim if succeeds { is_legal(result.deal) }
+  claim if succeeds { replay.retells(result.tricks, result.deal) }
 
   replay.of(decode_deal(code))
 }

@@ -27,6 +27,7 @@ pub fn of(take deal: Deal) -> Replay {
   require deal.is_seated()
   proved require deal.is_complete()
   claim result.deal == old deal
+  claim retells(result.tricks, old deal)
 
   partner = partner_of(deal)
   tricks = tricks_of(deal, partner)
@@ -45,10 +46,25 @@ fn tricks_of(deal: Deal, partner: Int?) -> List<Trick> {
   require deal.is_seated()
   proved require deal.is_complete()
 
+  claim retells(result, deal)
+
+  spec players = deal.hands.size
+  spec start = Table(deal)
   var tricks = List<Trick>(), table = Table(deal)
   for trick in deal.plays.chunks(deal.hands.size) {
+    invariant tricks.size * players <= deal.plays.size
+    invariant _rest.remaining() == deal.plays[tricks.size * players..].chunks(players).remaining()
+    invariant table == play.table_after(start, deal.plays[..tricks.size * players])
+    invariant every at, told in tricks { tells_trick(told.plays, start, deal.plays, at * players) }
+
+    spec first = tricks.size * players
+    prove first + players <= deal.plays.size and trick == deal.plays[first..first + players]
     var plays = List<Play>()
-    for card in trick {
+    for at, card in trick {
+      invariant table == play.table_after(start, deal.plays[..first + at])
+      invariant plays.size == at
+        and every earlier, told in plays { tells(told, start, deal.plays, first + earlier) }
+
       plays.push(Play { player: table.seat() + 1, card, was_forced: table.legal_cards().size == 1 })
       table = table.after(card)
     }
@@ -63,6 +79,8 @@ fn tricks_of(deal: Deal, partner: Int?) -> List<Trick> {
 // The Excuse wins the last trick if it's led by a side that has won all the others.
 fn award_excuse(edit tricks: [Trick], taker: Int, partner: Int?) {
   require not tricks.is_empty(), not tricks[tricks.size - 1].plays.is_empty()
+  claim tricks.size == (old tricks).size
+    and every at, trick in tricks { trick.plays == (old tricks)[at].plays }
 
   last = tricks.size - 1
   lead = tricks[last].plays[0]
@@ -116,4 +134,28 @@ fn cell(played: Play, trick: Trick) -> Text {
 
 fn row(cells: [Text]) -> Text {
   "{cells.map(each => each.pad_end(column_width)).join("").trim_end()}\n"
+}
+
+// True if the tricks have all of the deal's plays, in order, and each trick has one for each
+// player.
+pub spec fn retells(tricks: [Trick], deal: Deal) -> Bool {
+  players = deal.hands.size
+  deal.is_seated() and tricks.size * players == deal.plays.size and every at, trick in tricks {
+    tells_trick(trick.plays, Table(deal), deal.plays, at * players)
+  }
+}
+
+spec fn tells_trick(trick: [Play], start: Table, plays: [Card], first: Int) -> Bool {
+  trick.size == start.hands.size
+    and every at, told in trick { tells(told, start, plays, first + at) }
+}
+
+// True if it has the card at `at`, the player whose turn that was, and whether they had a choice.
+spec fn tells(told: Play, start: Table, plays: [Card], at: Int) -> Bool {
+  if not 0 <= at < plays.size { return false }
+
+  table = play.table_after(start, plays[..at])
+  told.card == plays[at]
+    and told.player == table.seat() + 1
+    and told.was_forced == (table.legal_cards().size == 1)
 }
