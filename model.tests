@@ -8,7 +8,7 @@ import ./src/duties { Duty }
 // One turn of a game, with each card that the player held and the duty that it would have broken.
 pub data Turn { player: Int, options: List<(Card, Duty?)> }
 
-pub data Game { deal: Deal, turns: List<Turn> }
+pub data Game { deal: Deal, turns: List<Turn>, winners: List<Int> }
 
 // Deals and plays a game at random. Some decks are barely shuffled, and some have their court
 // cards together, which brings out long suits, trumps in the discard and the rarer calls.
@@ -38,7 +38,7 @@ pub fn random_game(edit rng: Rng) -> Game {
   }
 
   var player = if slam { taker } else if dealer == players { 1 } else { dealer + 1 }
-  var plays = List<Card>(), turns = List<Turn>()
+  var plays = List<Card>(), turns = List<Turn>(), winners = List<Int>()
   for _ in 0..size {
     var asked: Suit? = none, best: Card? = none, winner = 0
     for _ in 0..players {
@@ -58,10 +58,20 @@ pub fn random_game(edit rng: Rng) -> Game {
       player = if player == players { 1 } else { player + 1 }
     }
 
+    winners.push(winner)
     player = winner
   }
 
-  Game { deal: Deal { dealer, taker, contract, slam, called, hands, dog, discard, plays }, turns }
+  // A side that has won every trick keeps the last one by leading the Excuse.
+  with_taker = winners[..size - 1].count(
+    winner => winner == taker or hands[winner - 1].any(card => card == called)
+  )
+  if plays[plays.size - players].suit == :excuse and (with_taker == 0 or with_taker == size - 1) {
+    winners[size - 1] = winners[size - 2]
+  }
+
+  deal = Deal { dealer, taker, contract, slam, called, hands, dog, discard, plays }
+  Game { deal, turns, winners }
 }
 
 fn shuffled_pack(edit rng: Rng) -> List<Card> {

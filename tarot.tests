@@ -3,6 +3,7 @@ import crc
 import random
 import ./model
 import ./src/deals
+import ./src/samples
 import ./src/subsets
 
 const three: [u8] = embed "examples/three.txt"
@@ -78,6 +79,40 @@ test "the replay says who played each card, and whether it was forced" (seed: In
 
   for at in 1..shown.tricks.size {
     expect shown.tricks[at - 1].winner == shown.tricks[at].plays[0].player
+  }
+}
+
+// Returns the cards that the replay's text lists after this title.
+fn shown_pile(text: Str, title: Str) -> List<Card> {
+  line = text.lines().first_where(each => each.starts_with("{title}  ")) else return []
+  line[title.size..].replace("|", " ").words().map(name => samples.card(name))
+}
+
+test "the replay's text has every pile, each card under its player, and each winner" (seed: Int) {
+  var rng = random.new(seed)
+  game = model.random_game(edit rng)
+  shown = decode(encode_deal(game.deal))
+  for at, hand in game.deal.hands {
+    expect same_cards(shown_pile(shown.text, "Player {at + 1}"), hand)
+  }
+
+  expect same_cards(shown_pile(shown.text, "Dog"), game.deal.dog)
+  expect same_cards(shown_pile(shown.text, "Discard"), game.deal.discard)
+  expect shown.tricks.map(trick => trick.winner) == game.winners
+
+  players = game.deal.hands.size
+  rows = shown.text.lines()
+    .filter(line => line.get(0) is some('1'..='9'))
+    .map(line => line.words().list())
+  expect rows.size == game.winners.size
+  for at, row in rows {
+    expect row[0] == "{at + 1}" and row[players + 1..].join(" ") == "player {game.winners[at]}"
+  }
+
+  for at, turn in game.turns {
+    lead = if at % players == 0 { ">" } else { "" }
+    forced = if turn.options.count(option => option.1 is none) == 1 { "*" } else { "" }
+    expect rows[at / players][turn.player] == "{lead}{game.deal.plays[at]}{forced}"
   }
 }
 
