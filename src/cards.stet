@@ -40,9 +40,7 @@ pub proof fn deck_has_each_card_once() {
 // Returns the cards in the deck's order.
 pub fn in_order(cards: [Card]) -> List<Card> {
   claim is_permutation(result, cards)
-  claim if piles.has_no_repeats(cards) { piles.is_in_order(result) } by {
-    piles.reordered(result, cards)
-  }
+  claim if piles.has_no_repeats(cards) { piles.is_in_order(result) }
 
   cards.sorted_by(card => (Int(card.suit), card.rank))
 }

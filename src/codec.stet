@@ -43,10 +43,7 @@ pub fn take_deal(edit rest: Nat) -> Deal {
   claim play.are_legal(Table(result), result.plays)
 
   var deal = take_setup(edit rest)
-  spec setup = deal
   deal.plays = take_plays(edit rest, Table(deal), deals.play_count(deal.hands.size))
-  prove Table(deal) == Table(setup)
-  prove after_setup(old rest.value(), deal) == after_setup(old rest.value(), setup)
   deal
 }
 
@@ -66,7 +63,6 @@ fn take_setup(edit rest: Nat) -> Deal {
   spec taking = rest.value()
   calls = deals.possible_calls(players, hands[taker - 1])
   called = calls[take_index(edit rest, calls.size)]
-  prove deals.is_legal_call(players, hands[taker - 1], called)
   held = deals.with_dog(hands[taker - 1], dog)
   proof piles.fits_in(hands[taker - 1], held)
   discard = take_discard(edit rest, held, deals.discard_size(players, contract))
@@ -76,8 +72,8 @@ fn take_setup(edit rest: Nat) -> Deal {
 
   // Each stage has taken its own part of the number.
   prove after_bidding(old rest.value(), bidding_of(deal)) == dealing
-  prove after_dealing(dealing, deal) == taking
-  prove after_taking(taking, deal) == rest.value()
+  prove after_dealing(dealing, deal) == taking      // That's the dog and the hands.
+  prove after_taking(taking, deal) == rest.value()  // That's the call and the discard.
   deal
 }
 
@@ -100,10 +96,7 @@ fn take_bidding(edit rest: Nat) -> Bidding {
 fn bidding_choices(deal: Deal) -> List<Choice> {
   require deal.is_seated()
   claim numbers_bidding(result, deal)
-  claim combinations(result) < 1 << 10 by {
-    cases deal.hands.size
-    unfold combinations(result) 6
-  }
+  claim combinations(result) < 1 << 10
 
   players = deal.hands.size
   [
@@ -139,7 +132,6 @@ fn hand_choices(pool: [Card], hands: [List<Card>]) -> List<Choice> {
   for at, hand in hands {
     invariant left == left_by(pool, hands[..at]) and numbers_hands(choices, pool, hands[..at])
     invariant is_in_order(left) and left.size == pool.size - at * hands[0].size
-    invariant choices.size == at and counts_hands(choices, pool.size, hands[0].size)
     invariant every later in at..hands.size { is_within(hands[later], left) }
 
     proof piles.fits_in(hand, left)
@@ -167,7 +159,6 @@ fn take_hands(edit rest: Nat, pool: [Card], players: PlayerCount) -> List<List<C
     invariant is_in_order(left)
       and is_within(left, pool)
       and left.size == (players - done) * deals.hand_size(players)
-    invariant piles.are_separate(hands)
     invariant every hand in hands {
       hand.size == deals.hand_size(players)
         and is_within(hand, pool)
@@ -186,7 +177,7 @@ fn taker_choices(deal: Deal) -> List<Choice> {
   require deal.is_seated()
   proved require deals.has_legal_setup(deal) and deals.is_tidy(deal)
   claim numbers_taking(result, deal)
-  claim combinations(result) < 1 << 65 by { taking_is_limited(result) }
+  claim combinations(result) < 1 << 65
 
   hand = deal.hands[deal.taker - 1]
   held = deals.with_dog(hand, deal.dog)
@@ -230,10 +221,7 @@ fn play_choices(take start: Table, plays: [Card]) -> List<Choice> {
 
     // Each card so far is numbered among those that were legal at its turn.
     invariant numbers_plays(choices, old start, plays[..at])
-    invariant table.hands.size == (old start).hands.size
-    invariant choices.size == at and counts_plays(choices, plays.size, table.hands.size)
 
-    proof play.legal_so_far(old start, plays, at)
     proof play.legal_play_stays_even(old start, plays.size, plays[..at])
     proof play.hand_to_play(table, plays.size - at)
     choices.push(one_of(table.legal_cards(), card))
@@ -270,10 +258,7 @@ fn take_plays(edit rest: Nat, take start: Table, count: Size) -> List<Card> {
 
 fn without(pool: [Card], picked: [Card]) -> List<Card> {
   claim result == pool.filter(card => not picked.has(card))
-  claim if is_in_order(pool) { is_in_order(result) } by {
-    piles.filter_keeps_order(pool, card => not picked.has(card))
-  }
-
+  claim if is_in_order(pool) { is_in_order(result) }
   claim if is_in_order(pool) and has_no_repeats(picked) and is_within(picked, pool) {
     result.size == pool.size - picked.size
   } by {

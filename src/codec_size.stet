@@ -3,7 +3,7 @@
 
 part of codec
 
-// No deal's number reaches this.
+// No deal's number reaches this, and any number below it fits in 100 letters.
 pub spec fn number_limit() -> Int { 1 << 455 }
 
 // The ways to deal the first `hands` hands from a pool.
@@ -48,20 +48,6 @@ proof fn plays_are_limited(choices: [Choice], players: Int) {
   if not choices.is_empty() { plays_are_limited(choices[1..], players) }
 }
 
-proof fn taking_is_limited(choices: [Choice]) {
-  require choices.size == 3,
-    choices[0].count <= 78,
-    choices[1].count < 1 << 28,
-    choices[2].count < 1 << 28
-  claim combinations(choices) < 1 << 65
-
-  prove combinations(choices) == choices[0].count * (choices[1].count * choices[2].count) by {
-    unfold combinations(choices) 4
-  }
-
-  prove choices[1].count * choices[2].count < 1 << 56
-}
-
 // The cards can be dealt and played in at most 78! ways, since each is another order of the deck.
 proof fn cards_are_limited(players: PlayerCount) {
   spec count = deals.play_count(players)
@@ -69,20 +55,10 @@ proof fn cards_are_limited(players: PlayerCount) {
       * dealings(count, deals.hand_size(players), players) * playings(players, count)
     < 1 << 380
 
-  subsets.triangle_is_right(78, deals.dog_size(players))
-  size = deals.hand_size(players)
-  subsets.triangle_is_right(size, size)
-  subsets.triangle_is_right(2 * size, size)
-  subsets.triangle_is_right(3 * size, size)
-  if players >= 4 { subsets.triangle_is_right(4 * size, size) }
-  if players == 5 { subsets.triangle_is_right(5 * size, size) }
-  prove subsets.choose(78, deals.dog_size(players))
-        * dealings(count, deals.hand_size(players), players) * playings(players, count)
-      < 1 << 380 by {
-    cases players
-  }
+  if players == 5 { subsets.triangle_is_right(75, 15) }
 }
 
+// The bidding takes at most 10 bits, the call and the discard 65, and the cards 380.
 proof fn deal_is_limited(
   deal: Deal,
   bidding: [Choice],

@@ -57,6 +57,8 @@ pub fn Deal.tidied(self) -> Deal {
   claim if has_legal_setup(self) { is_tidy(result) }
   claim has_legal_setup(result) == has_legal_setup(self) by {
     if has_legal_setup(self) { order_keeps_setup_legal(self, result) }
+
+    // The same lemma shows that tidying makes no illegal setup legal.
     if has_legal_setup(result) { order_keeps_setup_legal(result, self) }
   }
 
@@ -106,7 +108,6 @@ pub fn possible_calls(players: PlayerCount, hand: [Card]) -> List<Card?> {
       every rank in lowest + 1..=14 { holds_all_four(hand, rank) }
     }
 
-    proof if has_no_repeats(hand) { four_of_a_rank(hand, lowest) }
     lowest -= 1
   }
 
@@ -138,10 +139,7 @@ pub data DiscardOptions {
 // Kings and oudlers are never discarded, and trumps only when the other cards run out.
 pub fn discard_options(held: [Card], size: Size) -> DiscardOptions {
   claim are_options(result, held, size)
-  claim if is_in_order(held) { is_in_order(result.plain) and is_in_order(result.trumps) } by {
-    piles.filter_keeps_order(held, card => card.is_plain() and card.rank != cards.king)
-    piles.filter_keeps_order(held, card => card.is_trump() and not card.is_oudler())
-  }
+  claim if is_in_order(held) { is_in_order(result.plain) and is_in_order(result.trumps) }
 
   plain = held.filter(card => card.is_plain() and card.rank != cards.king)
   trumps = held.filter(card => card.is_trump() and not card.is_oudler())
@@ -255,8 +253,6 @@ fn first_repeat(pile: [Card]) -> Card? {
   claim (result is none) == has_no_repeats(pile)
 
   for at, card in pile {
-    invariant has_no_repeats(pile[..at])
-
     if pile[..at].has(card) { return card }
   }
 

@@ -15,9 +15,7 @@ proof fn four_of_a_rank(hand: [Card], rank: Int) {
     Card { suit: :diamonds, rank },
     Card { suit: :clubs, rank },
   ]
-  piles.filter_adds_no_repeats(hand, card => card.is_plain() and card.rank == rank)
   piles.fits_in(held, four)
-  if holds_all_four(hand, rank) { piles.fits_in(four, held) }
 }
 
 // Counting the discard's trumps tells whether any plain card was kept in place of one.
@@ -30,9 +28,6 @@ proof fn trumps_are_counted(held: [Card], discard: [Card]) {
     == has_no_needless_trump(held, discard)
 
   put_aside = discard.filter(card => not card.is_trump())
-  prove put_aside.size + discard.count(card => card.is_trump()) == discard.size
-  piles.filter_adds_no_repeats(discard, card => not card.is_trump())
-  piles.filter_adds_no_repeats(held, card => card.is_plain() and card.rank != cards.king)
   piles.fits_in(put_aside, plain)
   if is_within(plain, put_aside) { piles.fits_in(plain, put_aside) }
 }
@@ -46,25 +41,13 @@ pub proof fn order_keeps_setup_legal(a: Deal, b: Deal) {
   seat = a.taker - 1
   piles.reordered(a.hands[seat], b.hands[seat])
   piles.reordered(a.dog, b.dog)
-  piles.reordered(a.discard, b.discard)
-  prove is_legal_call(b.hands.size, b.hands[seat], b.called)
   prove piles.have_same_cards(a.hands[seat] + a.dog, b.hands[seat] + b.dog)
-  prove is_legal_discard(b.hands[seat] + b.dog, b.discard)
 }
 
 proof fn order_keeps_dealing_fair(a: [List<Card>], a_dog: [Card], b: [List<Card>], b_dog: [Card]) {
   require is_dealt_fairly(a, a_dog), is_permutation(a_dog, b_dog)
   require a.size == b.size, every seat in 0..a.size { is_permutation(a[seat], b[seat]) }
   claim is_dealt_fairly(b, b_dog)
-
-  piles.reordered(a_dog, b_dog)
-  prove every seat in 0..a.size {
-    a[seat].size == b[seat].size
-      and piles.have_same_cards(a[seat], b[seat])
-      and has_no_repeats(b[seat])
-  } by {
-    piles.reordered(a[seat], b[seat])
-  }
 }
 
 // True if these are the options for a discard of `size` from the cards that are held.
@@ -80,8 +63,8 @@ pub proof fn enough_to_discard(options: DiscardOptions, held: [Card], size: Int)
   require are_options(options, held, size), has_no_repeats(held), size + 7 <= held.size
   claim options.trump_count <= options.trumps.size
 
+  // Each of those has its own number below 7: the kings 0 to 3, and the oudlers 4 to 6.
   kept = held.filter(card => not is_small(card))
-  piles.filter_adds_no_repeats(held, card => not is_small(card))
   pigeonhole_in_range(
     kept,
     card => if card.suit != :trumps { Int(card.suit) } else if card.rank == 1 { 4 } else { 6 },
@@ -106,7 +89,6 @@ pub proof fn options_are_legal(
     trumps.size == options.trump_count
   claim is_legal_discard(held, plain + trumps)
 
-  piles.repeats_in_two(plain, trumps)
   piles.fits_in(plain, options.plain)
 }
 

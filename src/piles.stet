@@ -33,16 +33,10 @@ pub spec fn have_same_cards(a: [Card], b: [Card]) -> Bool {
 pub proof fn reordered(a: [Card], b: [Card]) {
   require is_permutation(a, b)
   claim a.size == b.size and have_same_cards(a, b) and has_no_repeats(a) == has_no_repeats(b)
-
-  permutation_has_same_items(a, b)
-  permutation_distinct(a, b, card => card)
 }
 
 pub proof fn repeats_in_two(a: [Card], b: [Card]) {
   claim has_no_repeats(a + b) == (has_no_repeats(a) and has_no_repeats(b) and are_apart(b, a))
-
-  prove every at in 0..a.size { (a + b)[at] == a[at] }
-  prove every at in 0..b.size { (a + b)[a.size + at] == b[at] }
 }
 
 pub proof fn repeats_in_all(piles: [List<Card>]) {
@@ -51,8 +45,6 @@ pub proof fn repeats_in_all(piles: [List<Card>]) {
   if piles.last() is some(last) {
     earlier = piles[..piles.size - 1]
     repeats_in_all(earlier)
-    repeats_in_two(earlier.flat_map(pile => pile), last)
-    prove piles.flat_map(pile => pile) == earlier.flat_map(pile => pile) + last
     prove are_apart(last, earlier.flat_map(pile => pile))
       == every pile in earlier { are_apart(last, pile) }
   }
@@ -83,11 +75,6 @@ pub proof fn same_size(a: [Card], b: [Card]) {
 pub proof fn one_fewer(pile: [Card], card: Card) {
   require has_no_repeats(pile), pile.has(card)
   claim pile.filter(other => other != card).size == pile.size - 1
-
-  left = pile.filter(other => other != card)
-  filter_adds_no_repeats(pile, other => other != card)
-  repeats_in_two(left, [card])
-  same_size(left + [card], pile)
 }
 
 pub proof fn filter_keeps_order(pile: [Card], keep: fn(Card) -> Bool) {
@@ -101,7 +88,5 @@ pub proof fn taken_out(pool: [Card], pile: [Card]) {
   claim pool.filter(card => not pile.has(card)).size == pool.size - pile.size
 
   left = pool.filter(card => not pile.has(card))
-  filter_adds_no_repeats(pool, card => not pile.has(card))
-  repeats_in_two(left, pile)
   same_size(left + pile, pool)
 }

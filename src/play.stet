@@ -28,7 +28,6 @@ pub fn Table.new(deal: Deal) -> Table {
   var hands = deal.hands
   if deal.contract.takes_dog {
     held = deals.with_dog(hands[deal.taker - 1], deal.dog)
-    proof piles.filter_adds_no_repeats(held, card => not deal.discard.has(card))
     hands[deal.taker - 1] = held.filter(card => not deal.discard.has(card))
   }
 

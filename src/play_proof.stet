@@ -37,12 +37,6 @@ proof fn alike_have_same_duty(a: Table, b: Table, plays: [Card], at: Int) {
 proof fn open_alike(a: Table, a_deal: Deal, b: Table, b_deal: Deal) {
   require deals.is_same_deal(a_deal, b_deal), opens(a, a_deal), opens(b, b_deal)
   claim are_alike(a, b)
-
-  piles.reordered(a_deal.dog, b_deal.dog)
-  piles.reordered(a_deal.discard, b_deal.discard)
-  prove every seat in 0..a.hands.size { piles.have_same_cards(a.hands[seat], b.hands[seat]) } by {
-    piles.reordered(a_deal.hands[seat], b_deal.hands[seat])
-  }
 }
 
 // The order of the cards within a pile changes nothing about which plays are refused, or why.
@@ -63,22 +57,7 @@ pub proof fn order_is_ignored(a: Table, a_deal: Deal, b: Table, b_deal: Deal, pl
     alike_have_same_duty(a, b, plays, at)
   }
 
-  prove every end in 0..=plays.size {
-    are_legal(a, plays[..end]) == are_legal(b, plays[..end])
-  } by {
-    alike_allow_same_plays(a, b, plays[..end])
-  }
-}
-
-proof fn alike_allow_same_plays(a: Table, b: Table, plays: [Card]) {
-  require are_alike(a, b)
-  claim are_legal(a, plays) == are_legal(b, plays)
-
-  prove every at in 0..plays.size {
-    duty_broken_at(a, plays, at) == duty_broken_at(b, plays, at)
-  } by {
-    alike_have_same_duty(a, b, plays, at)
-  }
+  prove every end in 0..=plays.size { are_legal(a, plays[..end]) == are_legal(b, plays[..end]) }
 }
 
 // True if `left` cards are still to be played, and each player has one for each of their turns.
@@ -104,21 +83,14 @@ spec fn has_played(table: Table, seat: Int) -> Bool {
 pub proof fn hand_to_play(table: Table, left: Int) {
   require is_even(table, left)
   claim table.hands[table.seat()].size == (left + table.hands.size - 1) / table.hands.size
-
-  prove not has_played(table, table.seat())
-  prove table.hands[table.seat()].size == (left + table.hands.size - 1) / table.hands.size by {
-    cases table.hands.size
-  }
 }
 
 pub proof fn stays_even(table: Table, left: Int, card: Card) {
   require is_even(table, left), table.hands[table.seat()].has(card)
   claim left > 0 and is_even(table.after(card), left - 1)
 
-  hand_to_play(table, left)
   piles.one_fewer(table.hands[table.seat()], card)
   piles.filter_adds_no_repeats(table.hands[table.seat()], held => held != card)
-  prove left > 0 and is_even(table.after(card), left - 1) by { cases table.hands.size }
 }
 
 // Until the cards run out, there's always one that may be played.
@@ -129,11 +101,10 @@ pub proof fn play_can_go_on(table: Table, left: Int) {
   }
 
   hand = table.hands[table.seat()]
-  hand_to_play(table, left)
   if table.called is some(called) {
     duties.some_first_lead_is_legal(hand, called)
   } else {
-    duties.some_card_is_legal(hand, table.trick)
+    duties.some_card_is_legal(hand, table.trick)  // With no call to avoid, one card is enough.
   }
 }
 
@@ -145,24 +116,16 @@ pub proof fn opens_even(table: Table, deal: Deal) {
 
   prove every seat in 0..deal.hands.size { table.hands[seat].size == deal.hands[seat].size } by {
     if seat + 1 == deal.taker and deal.contract is :petite | :garde {
-      piles.repeats_in_two(deal.hands[seat], deal.dog)
-      piles.repeats_in_two(table.hands[seat], deal.discard)
       piles.same_size(table.hands[seat] + deal.discard, deal.hands[seat] + deal.dog)
     } else {
       piles.same_size(table.hands[seat], deal.hands[seat])
     }
   }
-
-  prove is_even(table, 78 - deal.dog.size) by { cases deal.hands.size }
 }
 
 pub proof fn legal_so_far(start: Table, plays: [Card], end: Int) {
   require are_legal(start, plays), 0 <= end <= plays.size
   claim are_legal(start, plays[..end])
-
-  prove every at in 0..end {
-    duty_broken_at(start, plays[..end], at) == duty_broken_at(start, plays, at)
-  }
 }
 
 pub proof fn legal_play_stays_even(start: Table, left: Int, plays: [Card]) {
@@ -171,8 +134,6 @@ pub proof fn legal_play_stays_even(start: Table, left: Int, plays: [Card]) {
 
   if plays.last() is some(last) {
     earlier = plays[..plays.size - 1]
-    prove duty_broken_at(start, plays, plays.size - 1) is none
-    legal_so_far(start, plays, earlier.size)
     legal_play_stays_even(start, left, earlier)
     stays_even(table_after(start, earlier), left - earlier.size, last)
   }

@@ -52,9 +52,10 @@ fn tricks_of(deal: Deal, partner: Int?) -> List<Trick> {
   spec start = Table(deal)
   var tricks = List<Trick>(), table = Table(deal)
   for trick in deal.plays.chunks(deal.hands.size) {
-    invariant tricks.size * players <= deal.plays.size
     invariant _rest.remaining() == deal.plays[tricks.size * players..].chunks(players).remaining()
     invariant table == play.table_after(start, deal.plays[..tricks.size * players])
+
+    // Each trick so far has its own plays.
     invariant every at, told in tricks { tells_trick(told.plays, start, deal.plays, at * players) }
 
     spec first = tricks.size * players

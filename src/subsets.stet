@@ -213,7 +213,6 @@ proof fn count_fits(pool: Int, size: Int) {
   largest = if size <= 18 { max_pool } else { 72 }
   more_cards_more_ways(pool, largest, size)
   triangle_is_right(largest, size)
-  prove triangle[largest][size] < 1 << 64 by { cases size }
 }
 
 pub proof fn small_piles_are_few(pool: Int, size: Int) {
@@ -221,6 +220,4 @@ pub proof fn small_piles_are_few(pool: Int, size: Int) {
   claim choose(pool, size) < 1 << 28
 
   more_cards_more_ways(pool, max_pool, size)
-  triangle_is_right(max_pool, size)
-  prove triangle[max_pool][size] < 1 << 28 by { cases size }
 }

@@ -173,7 +173,6 @@ fn read_yes_or_no(value: [u8]) -> Bool fails BadLine {
 fn read_card(word: [u8]) -> Card fails BadLine {
   claim if succeeds { card_named(word) == result } else { card_named(word) is none }
 
-  proof cards.deck_has_each_card_once()
   cards.parse(word) else fail BadLine { reason: "{quoted(word)} isn't a card" }
 }
 
