@@ -9,6 +9,8 @@ Française de Tarot, and these are the places where the circle may play differen
   change which cards are legal. An announced slam is kept, since it gives the taker the first lead.
 - **Should cards have French initials?** They have English ones, as SPEC.md is in English. A code
   doesn't depend on them.
+- **Should a typed deal have a limit on its size?** SPEC.md gives none, so there's none. A real deal
+  is under 1 KB, but a text of gigabytes could use up the memory, and so break rule 7.
 
 ## Rules that must always hold
 1. A code gives back exactly the hands, dog, discard and played cards that it was made from.
@@ -18,6 +20,7 @@ Française de Tarot, and these are the places where the circle may play differen
 5. A code with one wrong letter, or two neighbors swapped, never shows some other deal.
 6. A code that has been shared means the same deal in every later version.
 7. No typed deal or code, however wrong, crashes the scoring program.
+8. No code, even a made-up one, shows an illegal deal.
 
 ## Other rules
 - A deal that the table could have annulled, for a bare 1 of trumps (petit sec), is accepted.

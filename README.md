@@ -78,20 +78,40 @@ sets. The number is multiplied by the prime 17,573, has 1 added, and is written 
 costs three letters, and lets only about one garbled code in 17,573 pass for a deal.
 
 ## What's proved, and what's tested
-These are proved, for every call that returns:
-- A code that was given for a deal is never refused, and decodes to that same deal, with its hands,
-  dog and discard sorted.
-- Once the seats, cards, call and discard have passed, the first card that breaks a duty is refused
-  with its trick, player and duty, and a complete play that breaks none gets a code.
-- Each card leaves its player's hand, the turn passes in order, and the best card's player leads next.
-- Each played card is numbered among exactly the legal ones, and a choice with one option leaves the
-  number as it would be without it.
-- A code in capitals with one wrong letter, or two different neighbors swapped, is refused.
-- No king or oudler is accepted in the discard.
+The rules of the game and the typed form are each written a second time for the proofs, apart from
+the code. They're at the ends of src/deals.stet, src/duties.stet, src/play.stet and src/cards.stet,
+and in src/typed_form.stet. A proof shows that the code agrees with them, and not that they're the
+rules that your table plays.
 
-The rest is only tested, much of it against a plain model that plays random games. That covers
-reading and writing typed deals, sorting, the other checks of the seats, cards, call and discard,
-setting up the first trick (its leader, the called card and the taker's hand after the discard), the
-replay, and that old codes keep their meaning. So is the absence of crashes: the library checks its
-own indexes and sizes as it runs, and a bug there would abort the call. test/hosts.sh runs the tests
-in C.
+These are proved, for every input:
+- **A deal comes back.** Its code is never refused, and gives the same seats, contract, slam, call and
+  plays, and the same cards in each hand, the dog and the discard. Only their order in a pile changes.
+- **A deal gets a code if it's legal and played out, and only then.** That covers the seats, the cards
+  dealt, the call, the discard and the duties at each turn.
+- **After a legal setup, the first card that breaks a duty is refused** with its trick, player and duty.
+  The proof covers who leads first and what the taker holds after the discard. Each card leaves its
+  player's hand, the turn passes in order, and the best card's player leads next.
+- **A typed deal is read as it's written.** A text is refused as unreadable only if it isn't in the
+  typed form, and always then. Otherwise it gets the code or the refusal of the deal that it says.
+- **A forced card takes no space.** Each played card is numbered among exactly the legal ones, and a
+  choice with one option leaves the number as it would be without it.
+- **A code with one wrong letter, or two different neighbors swapped, is refused,** whatever its case,
+  white space and hyphens. Those alone never change the deal that it shows.
+- **Any code that's accepted shows a legal deal,** and the replay's `tricks` have each card, who played
+  it and whether it was forced.
+- **No call panics or runs forever.**
+
+The proofs stop here:
+- A call still aborts the program if memory or stack runs out, or if C passes an impossible struct.
+  A typed deal has no limit on its size, and one of blank lines takes 17 times its size to read, so
+  limit what you accept from strangers.
+- A missing or extra letter, or several wrong ones, is only very likely to be noticed.
+- The compiler, the claims of its standard library and the C that it generates are trusted.
+
+The rest is only tested, much of it against a plain model that plays random games:
+- Which fault is named for an illegal setup or an unreadable text, the trick at which a play stopped
+  early, and the wording of messages.
+- A replay's `partner`, its winners, its `text` and its `typed` form.
+- That old codes keep their meaning. The codes of 2,003 deals are pinned.
+- That 2 MB of stack is enough. test/hosts.sh compares that figure with the compiler's, and calls the
+  library from threads of that size. It also runs the other tests in C.
