@@ -73,3 +73,13 @@ test complaint {
   "1S 10H", "1S"               => "line 10: trick 1 has 1 card, for 2 hands"
   "trick 2:", "trick 2: 3S 4S" => "line 11: trick 2 has 3 cards, for 2 hands"
 }
+
+test "a long quote ends between two characters" {
+  // The é is the 24th and 25th bytes.
+  expect complaint("dealer: 3", "Tournoi de Lyon, le 9 février: 3")
+    == `line 1: "Tournoi de Lyon, le 9 f" isn't a part of a deal`
+}
+
+test "a byte that isn't UTF-8 is marked in a quote, even at its end" {
+  expect quoted(concat(["1S", [0xe9]])) == "\"1S\u{fffd}\""
+}
