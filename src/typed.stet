@@ -190,10 +190,13 @@ fn normalized(words: [u8]) -> Text {
   words.utf8_lossy().lower_ascii().words().list().join(" ")
 }
 
+const max_quoted = 24  // This counts bytes.
+
 // Quotes the start of what was typed, without anything that could upset a terminal.
 fn quoted(typed: [u8]) -> Text {
+  start = if typed.size > max_quoted { typed[..max_quoted].trim_partial_char() } else { typed }
   var shown = ""
-  for c in typed.first_items(24).utf8_lossy().chars {
+  for c in start.utf8_lossy().chars {
     shown.push_char(if c.is_unsafe_to_print() { '?' } else { c })
   }
 
