@@ -116,6 +116,33 @@ test "the replay's text has every pile, each card under its player, and each win
   }
 }
 
+test "the replay says who dealt, who took what, and who was the partner" (seed: Int) {
+  var rng = random.new(seed)
+  deal = model.random_game(edit rng).deal
+  shown = decode(encode_deal(deal))
+  lines = shown.text.lines()
+  contract = deal.contract.name.replace("_", " ")
+  ending = if deal.slam { ", and announced a slam." } else { "." }
+  expect lines[0] == "Player {deal.dealer} dealt. Player {deal.taker} took a {contract}{ending}"
+
+  var partner: Int? = none
+  for at, hand in deal.hands {
+    if at + 1 != deal.taker and hand.any(card => card == deal.called) { partner = at + 1 }
+  }
+
+  expect shown.partner == partner
+  expect lines[1] == match (deal.called, partner) {
+    (none, _) => ""
+    (some(card), none) => "The taker called {card}, and played alone."
+    (some(card), some(player)) => "The taker called {card}, and played with player {player}."
+  }
+}
+
+test "a card's name is the one that's typed" {
+  names = "1S 10H JD NC QS KH T1 T21 EX"
+  expect samples.pile(names).map(card => card_name(card)).join(" ") == names
+}
+
 test "at every turn, each card is accepted or refused as the model says" (seed: Int) {
   set_time_limit(120s)
   var rng = random.new(seed)
