@@ -79,9 +79,9 @@ costs three letters, and lets only about one garbled code in 17,573 pass for a d
 
 ## What's proved, and what's tested
 The rules of the game and the typed form are each written a second time for the proofs, apart from
-the code. They're at the ends of src/deals.stet, src/duties.stet, src/play.stet and src/cards.stet,
-and in src/typed_form.stet. A proof shows that the code agrees with them, and not that they're the
-rules that your table plays.
+the code. They're at the ends of src/deals.stet, src/duties.stet, src/play.stet, src/replay.stet and
+src/cards.stet, and in src/typed_form.stet. A proof shows that the code agrees with them, and not
+that they're the rules that your table plays.
 
 These are proved, for every input:
 - **A deal comes back.** Its code is never refused, and gives the same seats, contract, slam, call and
@@ -99,6 +99,8 @@ These are proved, for every input:
   white space and hyphens. Those alone never change the deal that it shows.
 - **Any code that's accepted shows a legal deal,** and the replay's `tricks` have each card, who played
   it and whether it was forced.
+- **A replay has the right `partner`, and the right `winner` for each trick,** even when the Excuse
+  ends a slam.
 - **No call panics or runs forever.**
 
 The proofs stop here:
@@ -111,7 +113,7 @@ The proofs stop here:
 The rest is only tested, much of it against a plain model that plays random games:
 - Which fault is named for an illegal setup or an unreadable text, the trick at which a play stopped
   early, and the wording of messages.
-- A replay's `partner`, its winners, its `text` and its `typed` form.
+- A replay's `text` and its `typed` form, and the name that `tarot_card_name` gives.
 - That old codes keep their meaning. The codes of 2,003 deals are pinned.
 - That 2 MB of stack is enough. test/hosts.sh compares that figure with the compiler's, and calls the
   library from threads of that size. It also runs the other tests in C.

@@ -56,6 +56,10 @@ export fn decode(code: [u8]) -> Replay fails BadCode {
   claim if succeeds { is_legal(result.deal) }
   claim if succeeds { replay.retells(result.tricks, result.deal) }
 
+  // The club scores a deal by these two.
+  claim if succeeds { replay.names_the_partner(result.partner, result.deal) }
+  claim if succeeds { replay.names_the_winners(result.tricks, result.deal) }
+
   replay.of(decode_deal(code))
 }
 

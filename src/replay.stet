@@ -28,6 +28,9 @@ pub fn of(take deal: Deal) -> Replay {
   proved require deal.is_complete()
   claim result.deal == old deal
   claim retells(result.tricks, old deal)
+  claim if deals.has_legal_setup(old deal) {
+    names_the_partner(result.partner, old deal) and names_the_winners(result.tricks, old deal)
+  }
 
   partner = partner_of(deal)
   tricks = tricks_of(deal, partner)
@@ -37,6 +40,8 @@ pub fn of(take deal: Deal) -> Replay {
 }
 
 fn partner_of(deal: Deal) -> Int? {
+  claim if deals.has_legal_setup(deal) { names_the_partner(result, deal) }
+
   called = try deal.called
   holder = 1 + try deal.hands.find_where(hand => hand.has(called))
   if holder == deal.taker { none } else { holder }
@@ -47,6 +52,7 @@ fn tricks_of(deal: Deal, partner: Int?) -> List<Trick> {
   proved require deal.is_complete()
 
   claim retells(result, deal)
+  claim if names_the_partner(partner, deal) { names_the_winners(result, deal) }
 
   spec players = deal.hands.size
   spec start = Table(deal)
@@ -54,15 +60,19 @@ fn tricks_of(deal: Deal, partner: Int?) -> List<Trick> {
   for trick in deal.plays.chunks(deal.hands.size) {
     invariant _rest.remaining() == deal.plays[tricks.size * players..].chunks(players).remaining()
     invariant table == play.table_after(start, deal.plays[..tricks.size * players])
+    invariant table.hands.size == players and table.trick.is_empty()
 
     // Each trick so far has its own plays.
     invariant every at, told in tricks { tells_trick(told.plays, start, deal.plays, at * players) }
+    invariant every at, told in tricks { told.winner == best_player(deal, at) }
 
     spec first = tricks.size * players
     prove first + players <= deal.plays.size and trick == deal.plays[first..first + players]
     var plays = List<Play>()
     for at, card in trick {
       invariant table == play.table_after(start, deal.plays[..first + at])
+      invariant table.hands.size == players
+        and table.trick.size == if at < players { at } else { 0 }
       invariant plays.size == at
         and every earlier, told in plays { tells(told, start, deal.plays, first + earlier) }
 
@@ -159,4 +169,46 @@ spec fn tells(told: Play, start: Table, plays: [Card], at: Int) -> Bool {
   told.card == plays[at]
     and told.player == table.seat() + 1
     and told.was_forced == (table.legal_cards().size == 1)
+}
+
+// True if the partner is the player, other than the taker, who was dealt the called card, and is
+// none if there's no such player.
+pub spec fn names_the_partner(partner: Int?, deal: Deal) -> Bool {
+  every player: Int {
+    (partner == player) == (player != deal.taker and was_called(player, deal))
+  }
+}
+
+spec fn was_called(player: Int, deal: Deal) -> Bool {
+  called = deal.called else return false
+  1 <= player <= deal.hands.size and deal.hands[player - 1].has(called)
+}
+
+// True if each trick goes to the player of its best card, except that the Excuse wins the last one
+// when it's led by a side that has won all the others.
+pub spec fn names_the_winners(tricks: [Trick], deal: Deal) -> Bool {
+  every at, trick in tricks {
+    if at == tricks.size - 1 and trick.plays.first() is some(lead) and ends_a_slam(lead, at, deal) {
+      trick.winner == lead.player
+    } else {
+      trick.winner == best_player(deal, at)
+    }
+  }
+}
+
+spec fn ends_a_slam(lead: Play, tricks_before: Int, deal: Deal) -> Bool {
+  lead.card.suit == :excuse and every at in 0..tricks_before {
+    best_player(deal, at) is some(winner) and are_allies(winner, lead.player, deal)
+  }
+}
+
+// The player of a trick's best card is the one whose turn comes after that trick.
+spec fn best_player(deal: Deal, trick: Int) -> Int? {
+  played = (trick + 1) * deal.hands.size
+  if not (deal.is_seated() and 0 <= played <= deal.plays.size) { return none }
+  play.table_after(Table(deal), deal.plays[..played]).seat() + 1
+}
+
+spec fn are_allies(a: Int, b: Int, deal: Deal) -> Bool {
+  (a == deal.taker or was_called(a, deal)) == (b == deal.taker or was_called(b, deal))
 }
