@@ -68,6 +68,7 @@ export fn decode(code: [u8]) -> Replay fails BadCode {
 export fn encode_deal(deal: Deal) -> Text fails Refusal {
   claim succeeds == is_legal(deal)
   claim if succeeds { is_code_of(result, deal.tidied()) }
+  claim if succeeds { letters.is_shortest(result) }
 
   // A fault in the setup comes first, then an illegal card, and then a play that stops early.
   claim if not deals.has_legal_setup(deal) {

@@ -29,7 +29,7 @@ pub BadCode is Shown {
 pub fn write(take value: Nat) -> Text {
   proved require value.value() * check_prime + 1 < 26.power(max_letters)
   claim is_code_for(result, old value.value())
-  claim every letter in result.bytes { 'A' <= letter <= 'Z' }
+  claim is_shortest(result)
 
   var rest = value, code = List<u8>()
   put_digit(edit rest, Choice { index: 1, count: check_prime })
@@ -93,6 +93,11 @@ pub spec fn is_code_for(code: [u8], value: Int) -> Bool {
   is_readable(code) and base_26(bare(code)) == value * check_prime + 1
 }
 
+// True if the code has only capitals, and no leading zero, so that none of it could be left out.
+pub spec fn is_shortest(code: [u8]) -> Bool {
+  code.first() != 'A' and every letter in code { 'A' <= letter <= 'Z' }
+}
+
 // True if `copied` is this code, in any case and with any white space and hyphens.
 pub spec fn is_copy_of(copied: [u8], code: [u8]) -> Bool {
   is_readable(copied) and bare(copied) == bare(code)
@@ -125,7 +130,7 @@ pub spec fn base_26(code: [u8]) -> Int {
 }
 
 spec fn capitals(value: Int) -> [u8] {
-  claim every letter in result { 'A' <= letter <= 'Z' }
+  claim is_shortest(result)
   claim if value >= 0 { base_26(result) == value }
 
   if value <= 0 { [] } else { capitals(value / 26) + ['A' + u8(value % 26)] }
