@@ -66,9 +66,18 @@ dist/c/tarot.h describes each struct, and hosts/c/ shows every call in use.
 | `tarot_card_name(&card)` | A name such as `KS`. |
 
 Texts have a size and no zero byte. Free results with `tarot_drop_Text`, `tarot_drop_Replay` and
-`tarot_drop_Refusal`. A deal or a code may be any bytes. But a struct that holds an impossible value,
-such as a 22 of trumps, aborts the program unless the call is inside `tarot_TRY`. If you call from a
-thread of your own, give it 2 MB of stack.
+`tarot_drop_Refusal`. If you call from a thread of your own, give it 2 MB of stack.
+
+A deal or a code may be any bytes. But a call aborts the program if it runs out of memory, or if a
+struct holds an impossible value, such as a 22 of trumps or an Excuse whose rank isn't 1. To carry on
+instead, make the call inside `tarot_TRY`. Its heap then owns the result, so **free the heap, and don't
+drop the result,** which would corrupt memory.
+```c
+tarot_Heap heap = {.limit = 1 << 20};  // This is plenty for a real deal.
+tarot_TextOrRefusal code;
+if (tarot_TRY(&heap, code = tarot_encode(text)) == tarot_RETURNED) { /* Use the code here. */ }
+tarot_free_heap(&heap);
+```
 
 ## What's in a code
 Each choice is one digit of a large number, in a base that's the count of its legal options. From the

@@ -54,6 +54,31 @@ static void test_plays(const tarot_Deal *deal, const char *code) {
   tarot_free_heap(&heap);
 }
 
+// Encodes a text as README.md says to when memory has to be limited. The heap owns the result.
+static tarot_TryStatus encode_within_limit(tarot_Bytes text, const char *expected) {
+  tarot_Heap heap = {.limit = 1 << 20};
+  tarot_TextOrRefusal code;
+  tarot_TryStatus status = tarot_TRY(&heap, code = tarot_encode(text));
+  if (status == tarot_RETURNED) {
+    EXPECT(code.kind == tarot_TextOrRefusal_ok && code.ok.size == strlen(expected));
+    EXPECT(memcmp(code.ok.data, expected, code.ok.size) == 0);
+  }
+  tarot_free_heap(&heap);
+  return status;
+}
+
+static void test_memory_limit(tarot_Text typed, const char *code) {
+  enum { HUGE_TEXT = 1000000 };
+  uint8_t *padded = malloc(HUGE_TEXT);
+  EXPECT(padded);
+  memset(padded, '\n', HUGE_TEXT);
+  memcpy(padded, typed.data, typed.size);
+
+  EXPECT(encode_within_limit((tarot_Bytes){padded, HUGE_TEXT}, code) == tarot_OUT_OF_MEMORY);
+  EXPECT(encode_within_limit((tarot_Bytes){padded, typed.size}, code) == tarot_RETURNED);
+  free(padded);
+}
+
 static void test_bad_input(void) {
   tarot_TextOrRefusal typo = tarot_encode(bytes("dealer: 1\ndog: \xff"));
   EXPECT(typo.kind == tarot_TextOrRefusal_failed && typo.failed.kind == tarot_Refusal_unreadable);
@@ -76,6 +101,7 @@ int main(int argc, char **argv) {
   EXPECT(replay.kind == tarot_ReplayOrBadCode_ok);
   test_replay(&replay.ok);
   test_plays(&replay.ok.deal, argv[1]);
+  test_memory_limit(replay.ok.typed, argv[1]);
   tarot_drop_Replay(&replay.ok);
   test_bad_input();
 }
