@@ -4,13 +4,22 @@
 SPEC.md names the game but not its rules. The library follows the rules of the Fédération
 Française de Tarot, and these are the places where the circle may play differently.
 - **How many play?** Three, four and five players are all accepted. With five, the first lead may
-  be in the called suit only if it is the called card itself. Some tables allow any lead.
+  be in the called suit only if it is the called card itself. Some tables allow any lead. If that
+  lead is the Excuse, the next player may open the called suit with any card.
 - **Are handfuls (poignées) and bids that lost part of a deal?** They aren't kept, since they don't
   change which cards are legal. An announced slam is kept, since it gives the taker the first lead.
 - **Should cards have French initials?** They have English ones, as SPEC.md is in English. A code
   doesn't depend on them.
 - **Should a typed deal have a limit on its size?** SPEC.md gives none, so there's none. A real deal
-  is under 1 KB, but a text of gigabytes could use up the memory, and so break rule 7.
+  is under 1 KB, but a text of gigabytes could use up the memory, and so break rule 7. A caller
+  can cap the memory with `tarot_TRY`. A limit in the library would protect one that doesn't.
+- **Should a word processor's spaces and dashes be accepted?** They're refused, as only ASCII is read.
+  But French autocorrection puts a no-break space before a colon, which gives the puzzling
+  `"dealer " isn't a part of a deal`, and a code that's pasted from an e-mail may have one too.
+- **Must a missing or extra letter always be noticed?** About one in 17,573 isn't. The code of
+  examples/three.txt ends in `EVB`, and with `EVAB` it shows a different deal. Any code that ends in B
+  passes the check with that slip, and `B` alone is a deal. Ruling this out takes a new form of code,
+  which would break rule 6 unless the old form were still read.
 
 ## Rules that must always hold
 1. A code gives back exactly the hands, dog, discard and played cards that it was made from.

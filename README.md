@@ -40,11 +40,12 @@ examples/ has a deal for each size of table. Players are numbered from 1, in the
 | `hand 1: 1S 3H …` | A line for each player in turn, with the cards as dealt, in any order. |
 | `dog: 7S 10S …` | The dog (chien). |
 | `discard: 9S 5H …` | The taker's discard (écart), only in a petite or a garde. |
-| `trick 1: T6 T8 T9 T15` | A line for each trick in turn, in the order played, from the lead on. |
+| `trick 1: T6 T8 T9 T15` | A line for each trick in turn, in the order played, from the lead on. Only the last may be short. |
 
 A card is `1` to `10`, `J`, `N` (knight), `Q` or `K`, and then `S`, `H`, `D` or `C`. The trumps are
 `T1` to `T21`, and the Excuse is `EX`. Case doesn't matter, commas may go between cards, and `#`
-begins a comment. In a code, case, white space and hyphens don't matter.
+begins a comment. In a code, case, white space and hyphens don't matter. Outside comments, deals
+and codes are plain ASCII, so a no-break space or a long dash from a word processor is refused.
 
 ## The rules that are checked
 - A player follows suit, or else plays a trump. A trump has to beat those in the trick if the player
@@ -103,9 +104,9 @@ These are proved, for every input:
 - **A typed deal is read as it's written.** A text is refused as unreadable only if it isn't in the
   typed form, and always then. Otherwise it gets the code or the refusal of the deal that it says.
 - **A forced card takes no space.** Each played card is numbered among exactly the legal ones, and a
-  choice with one option leaves the number as it would be without it.
-- **A code with one wrong letter, or two different neighbors swapped, is refused,** whatever its case,
-  white space and hyphens. Those alone never change the deal that it shows.
+  choice with one option leaves the number as it would be without it. A code is never padded.
+- **A code with one wrong letter, or two different neighbors swapped, is refused.**
+- **A code shows the same deal in any case,** and with any ASCII spaces, tabs, line breaks and hyphens.
 - **Any code that's accepted shows a legal deal,** and the replay's `tricks` have each card, who played
   it and whether it was forced.
 - **A replay has the right `partner`, and the right `winner` for each trick,** even when the Excuse
@@ -114,9 +115,10 @@ These are proved, for every input:
 
 The proofs stop here:
 - A call still aborts the program if memory or stack runs out, or if C passes an impossible struct.
-  A typed deal has no limit on its size, and one of blank lines takes 17 times its size to read, so
-  limit what you accept from strangers.
-- A missing or extra letter, or several wrong ones, is only very likely to be noticed.
+  A typed deal has no limit on its size, and can take about 17 times its size to read, so limit what
+  you accept from strangers, or use `tarot_TRY` as above.
+- A missing or extra letter, or several wrong ones, is only very likely to be noticed. When it isn't,
+  the code shows some other legal deal, with no warning.
 - The compiler, the claims of its standard library and the C that it generates are trusted.
 
 The rest is only tested, much of it against a plain model that plays random games:

@@ -41,7 +41,7 @@ export fn encode(text: [u8]) -> Text fails Refusal {
   encode_deal(typed.read(text) catch typo { fail :unreadable(typo) })
 }
 
-// Returns the hands and the play that a code stands for. Case, white space and hyphens in the code
+// Returns the hands and the play that a code stands for. Case, and ASCII white space and hyphens,
 // don't matter.
 export fn decode(code: [u8]) -> Replay fails BadCode {
   claim every original: Deal {

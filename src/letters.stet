@@ -47,7 +47,7 @@ pub fn write(take value: Nat) -> Text {
   code.into_text() else panic("capitals are text")
 }
 
-// Returns the number that a code stands for. Case, white space and hyphens don't matter.
+// Returns the number that a code stands for. Case, and ASCII white space and hyphens, don't matter.
 pub fn read(code: [u8]) -> Nat fails BadCode {
   claim succeeds == (is_readable(code) and passes_the_check(code))
   claim if succeeds { result.value() == base_26(bare(code)) / check_prime }

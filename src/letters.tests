@@ -19,6 +19,7 @@ test "case, spaces, hyphens and line breaks are ignored" {
 test "what isn't a code is refused" {
   expect read(each("", " - ", "BZZ", "BZZVV")) fails :mistyped
   expect read("BZ2V") fails :not_a_letter(3)
+  expect read(each("BZ\u{a0}ZV", "BZ\u{2013}ZV")) fails :not_a_letter(3)
   expect read([0xff]) fails :not_a_letter(1)
   expect read("Z".repeat(101)) fails :too_long
 }
