@@ -54,8 +54,6 @@ proof fn cards_are_limited(players: PlayerCount) {
   claim subsets.choose(78, deals.dog_size(players))
       * dealings(count, deals.hand_size(players), players) * playings(players, count)
     < 1 << 380
-
-  if players == 5 { subsets.triangle_is_right(75, 15) }
 }
 
 // The bidding takes at most 10 bits, the call and the discard 65, and the cards 380.

@@ -45,8 +45,6 @@ pub proof fn repeats_in_all(piles: [List<Card>]) {
   if piles.last() is some(last) {
     earlier = piles[..piles.size - 1]
     repeats_in_all(earlier)
-    prove are_apart(last, earlier.flat_map(pile => pile))
-      == every pile in earlier { are_apart(last, pile) }
   }
 }
 

@@ -90,7 +90,6 @@ pub proof fn stays_even(table: Table, left: Int, card: Card) {
   claim left > 0 and is_even(table.after(card), left - 1)
 
   piles.one_fewer(table.hands[table.seat()], card)
-  piles.filter_adds_no_repeats(table.hands[table.seat()], held => held != card)
 }
 
 // Until the cards run out, there's always one that may be played.
