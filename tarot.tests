@@ -256,6 +256,25 @@ test "refusals are put into words" {
   expect encode("dealer") fails :unreadable(_)
 }
 
+// Returns the text's code, or the words of its refusal.
+fn answer_to(text: [u8]) -> Text {
+  encode(text) catch refusal { refusal_message(refusal) }
+}
+
+const too_long = "the text is too long to be a deal (over 65536 bytes)"
+
+// Returns the text with a last comment that brings it to this size.
+fn padded(text: [u8], size: Size) -> List<u8> { concat([text, "#".repeat(size - text.size)]) }
+
+test "a typed deal may have 65,536 bytes, and no more" {
+  expect encode(padded(four, 65_536)) == encode(four)
+  expect answer_to(padded(four, 65_537)) == too_long
+}
+
+test "a text that's too long is refused for that, ahead of any other fault" {
+  expect answer_to(padded("nonsense\n", 70_000)) == too_long
+}
+
 test "a number with more in it than a deal is refused" {
   expect decode_deal(letters.write(Nat.from_u64(26).pow(95))) fails :too_long
 }

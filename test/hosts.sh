@@ -35,6 +35,8 @@ sed 's/^trick 3: 6S 1S/trick 3: 6S T5/' examples/four.txt |
 refused "the code has a wrong, missing or extra letter" replay TAROT
 
 # Input that's far larger than any deal.
+too_long="the text is too long to be a deal (over 65536 bytes)"
+head -c 30000000 /dev/zero | tr '\0' '\n' | refused "$too_long" encode
 refused "the code is too long to be a deal" replay "$(head -c 100000 /dev/zero | tr '\0' Z)"
 { sed '/^dog/d' examples/four.txt; printf 'dog: '; yes EX | head -n 1000000 | tr '\n' ' '; } |
   refused "the dog has 1,000,000 cards, and should have 6" encode
