@@ -74,7 +74,7 @@ struct holds an impossible value, such as a 22 of trumps or an Excuse whose rank
 instead, make the call inside `tarot_TRY`. Its heap then owns the result, so **free the heap, and don't
 drop the result,** which would corrupt memory.
 ```c
-tarot_Heap heap = {.limit = 1 << 20};  // This is plenty for a real deal.
+tarot_Heap heap = {.limit = 4 << 20};  // This is enough for any typed deal or code.
 tarot_TextOrRefusal code;
 if (tarot_TRY(&heap, code = tarot_encode(text)) == tarot_RETURNED) { /* Use the code here. */ }
 tarot_free_heap(&heap);

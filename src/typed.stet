@@ -3,6 +3,7 @@
 
 part typed_form, typed_proof
 
+import cost
 import ./cards { Card }
 import ./deals { Contract, Deal }
 
@@ -40,6 +41,9 @@ const byte_order_mark = "\u{feff}"
 pub fn read(text: [u8]) -> Deal fails Typo {
   claim succeeds == is_well_formed(text)
   claim if succeeds { says(text, result) }
+
+  // Choosing the wrong file costs next to no memory, however large it is.
+  claim if not fits(text) { cost.memory() <= 1024 }
 
   spec lines = lines_of(text)
   var draft = Draft {}

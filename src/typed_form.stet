@@ -4,8 +4,11 @@ part of typed
 
 // True if the text is in the typed form, whether or not the deal in it is legal.
 pub spec fn is_well_formed(text: [u8]) -> Bool {
-  are_readable(lines_of(text)) and is_whole(lines_of(text))
+  fits(text) and are_readable(lines_of(text)) and is_whole(lines_of(text))
 }
+
+// True if the text is within the size limit, which counts every byte as it was given.
+pub spec fn fits(text: [u8]) -> Bool { text.size <= 65_536 }
 
 // True if each part of the deal is the one that the text's lines give.
 pub spec fn says(text: [u8], deal: Deal) -> Bool { gives(lines_of(text), deal) }

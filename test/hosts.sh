@@ -4,13 +4,14 @@ set -eu
 
 stet build --lib c tarot.stet -o dist/c
 megabytes=$(tr '\n' ' ' < README.md | sed -n 's/.*give it \([0-9][0-9]*\) MB of stack.*/\1/p')
-for program in dealcode test_tarot test_stack; do
+for program in dealcode test_tarot test_stack test_memory; do
   cc -O2 -Wall -Wextra -DPROMISED_STACK="(${megabytes:?README.md should give the stack} * 1024 * 1024)" \
     -iquote dist/c hosts/c/$program.c dist/c/tarot_rt.c dist/c/libtarot.a -pthread -o dist/$program
 done
 
 dist/test_tarot "$(dist/dealcode encode < examples/four.txt)"
 dist/test_stack $(for deal in examples/*.txt; do dist/dealcode encode < "$deal"; done)
+dist/test_memory
 
 for deal in examples/*.txt; do
   code=$(dist/dealcode encode < "$deal")
@@ -36,7 +37,11 @@ refused "the code has a wrong, missing or extra letter" replay TAROT
 
 # Input that's far larger than any deal.
 too_long="the text is too long to be a deal (over 65536 bytes)"
-head -c 30000000 /dev/zero | tr '\0' '\n' | refused "$too_long" encode
+head -c 30000000 /dev/zero | tr '\0' '\n' | {
+  refused "$too_long" encode
+  # dealcode can't have kept what it hasn't read.
+  test "$(wc -c)" -gt 29000000
+}
 refused "the code is too long to be a deal" replay "$(head -c 100000 /dev/zero | tr '\0' Z)"
 { sed '/^dog/d' examples/four.txt; printf 'dog: '; yes EX | head -n 1000000 | tr '\n' ' '; } |
   refused "the dog has 1,000,000 cards, and should have 6" encode

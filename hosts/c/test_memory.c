@@ -1,0 +1,55 @@
+// Checks that no typed deal or code, of any shape or size, takes more memory than README.md says.
+#include <stdio.h>
+#include <stdlib.h>
+#include <string.h>
+#include "tarot.h"
+
+#define COUNT(array) (sizeof(array) / sizeof *(array))
+
+enum { LONGEST_DEAL = 65536, HUGE_TEXT = 30000000, PROMISED_MEMORY = 4 << 20, REFUSAL_MEMORY = 1024 };
+
+// A text is one of these starts, and then one of these pieces over and over. A piece may count up.
+static const char *const starts[] = {"", "dog:", "contract:", "dealer:1\ntaker:1\ncontract:garde\ndog:\n"};
+static const char *const pieces[] = {"\n", " ", "-", ",", "#", "a", "a ", "1S ", "\xff", "hand%d:\n", "trick%d:1S\n"};
+
+static void fill(uint8_t *text, size_t size, const char *start, const char *piece) {
+  size_t at = strlen(start);
+  memcpy(text, start, at);
+  for (int number = 1; at < size; number++) {
+    char next[32];
+    const char *bytes = strchr(piece, '%') ? (snprintf(next, sizeof next, piece, number), next) : piece;
+    while (*bytes && at < size) text[at++] = (uint8_t)*bytes++;
+  }
+}
+
+static bool encodes_within(tarot_Bytes text, size_t limit) {
+  tarot_Heap heap = {.limit = limit};
+  tarot_TryStatus status = tarot_TRY(&heap, tarot_encode(text));
+  tarot_free_heap(&heap);
+  return status == tarot_RETURNED;
+}
+
+static bool decodes_within(tarot_Bytes code, size_t limit) {
+  tarot_Heap heap = {.limit = limit};
+  tarot_TryStatus status = tarot_TRY(&heap, tarot_decode(code));
+  tarot_free_heap(&heap);
+  return status == tarot_RETURNED;
+}
+
+int main(void) {
+  static uint8_t text[HUGE_TEXT];
+  static const size_t sizes[] = {LONGEST_DEAL - 1, LONGEST_DEAL, LONGEST_DEAL + 1, HUGE_TEXT};
+  for (size_t start = 0; start < COUNT(starts); start++) {
+    for (size_t piece = 0; piece < COUNT(pieces); piece++) {
+      fill(text, sizeof text, starts[start], pieces[piece]);
+      for (size_t i = 0; i < COUNT(sizes); i++) {
+        tarot_Bytes input = {text, sizes[i]};
+        size_t limit = input.size > LONGEST_DEAL ? REFUSAL_MEMORY : PROMISED_MEMORY;
+        if (!encodes_within(input, limit) || !decodes_within(input, PROMISED_MEMORY)) {
+          fprintf(stderr, "start %zu and piece %zu take too much memory at %zu bytes\n", start, piece, input.size);
+          return 1;
+        }
+      }
+    }
+  }
+}
