@@ -10,9 +10,6 @@ Française de Tarot, and these are the places where the circle may play differen
   change which cards are legal. An announced slam is kept, since it gives the taker the first lead.
 - **Should cards have French initials?** They have English ones, as SPEC.md is in English. A code
   doesn't depend on them.
-- **Should a typed deal have a limit on its size?** SPEC.md gives none, so there's none. A real deal
-  is under 1 KB, but a text of gigabytes could use up the memory, and so break rule 7. A caller
-  can cap the memory with `tarot_TRY`. A limit in the library would protect one that doesn't.
 - **Should a word processor's spaces and dashes be accepted?** They're refused, as only ASCII is read.
   But French autocorrection puts a no-break space before a colon, which gives the puzzling
   `"dealer " isn't a part of a deal`, and a code that's pasted from an e-mail may have one too.
@@ -24,17 +21,18 @@ Française de Tarot, and these are the places where the circle may play differen
 ## Rules that must always hold
 1. A code gives back exactly the hands, dog, discard and played cards that it was made from.
 2. An illegal play never gets a code. The refusal names its trick and the duty that it broke.
-3. A legal deal is never refused.
+3. A legal deal is never refused, unless its text has over 65,536 bytes.
 4. A card that was the only legal choice takes no space in the code.
 5. A code with one wrong letter, or two neighbors swapped, never shows some other deal.
 6. A code that has been shared means the same deal in every later version.
-7. No typed deal or code, however wrong, crashes the scoring program.
+7. No typed deal or code, however wrong or long, crashes the scoring program.
 8. No code, even a made-up one, shows an illegal deal.
 
 ## Other rules
 - A deal that the table could have annulled, for a bare 1 of trumps (petit sec), is accepted.
 - With five players, a taker who holds all four kings may still call a king, and play alone.
-- If a deal has several faults, a line that can't be read is reported first. After that they come in
-  the order of the game: the seats, the cards dealt, the call, the discard, and then the tricks.
+- If a deal has several faults, a text that's too long is reported first, and then a line that can't
+  be read. After that they come in the order of the game: the seats, the cards dealt, the call, the
+  discard, and then the tricks.
 - Play that stops early gets no code, but an illegal card in it is still named.
 - An A at the start of a code is a leading zero. It's never written, and is ignored when read.

@@ -47,6 +47,9 @@ A card is `1` to `10`, `J`, `N` (knight), `Q` or `K`, and then `S`, `H`, `D` or 
 begins a comment. In a code, case, white space and hyphens don't matter. Outside comments, deals
 and codes are plain ASCII, so a no-break space or a long dash from a word processor is refused.
 
+A typed deal may have 65,536 bytes at most, comments included. A longer text is refused as unreadable,
+whatever it holds. That's the only case in which a legal deal is refused.
+
 ## The rules that are checked
 - A player follows suit, or else plays a trump. A trump has to beat those in the trick if the player
   has one that can. The Excuse may be played at any time, and if it's led, the next card sets the suit.
@@ -67,7 +70,8 @@ dist/c/tarot.h describes each struct, and hosts/c/ shows every call in use.
 | `tarot_card_name(&card)` | A name such as `KS`. |
 
 Texts have a size and no zero byte. Free results with `tarot_drop_Text`, `tarot_drop_Replay` and
-`tarot_drop_Refusal`. If you call from a thread of your own, give it 2 MB of stack.
+`tarot_drop_Refusal`. If you call from a thread of your own, give it 2 MB of stack. The limit on a
+typed deal is `tarot_max_typed_size`, so read just one byte more than that from a file, as dealcode does.
 
 A deal or a code may be any bytes. But a call aborts the program if it runs out of memory, or if a
 struct holds an impossible value, such as a 22 of trumps or an Excuse whose rank isn't 1. To carry on
@@ -102,7 +106,9 @@ These are proved, for every input:
   The proof covers who leads first and what the taker holds after the discard. Each card leaves its
   player's hand, the turn passes in order, and the best card's player leads next.
 - **A typed deal is read as it's written.** A text is refused as unreadable only if it isn't in the
-  typed form, and always then. Otherwise it gets the code or the refusal of the deal that it says.
+  typed form or is too long, and always then. Otherwise it gets the code or the refusal of the deal
+  that it says.
+- **The reader refuses a text that's too long within 1 KB of memory,** by Stet's model of memory.
 - **A forced card takes no space.** Each played card is numbered among exactly the legal ones, and a
   choice with one option leaves the number as it would be without it. A code is never padded.
 - **A code with one wrong letter, or two different neighbors swapped, is refused.**
@@ -115,8 +121,6 @@ These are proved, for every input:
 
 The proofs stop here:
 - A call still aborts the program if memory or stack runs out, or if C passes an impossible struct.
-  A typed deal has no limit on its size, and can take about 17 times its size to read, so limit what
-  you accept from strangers, or use `tarot_TRY` as above.
 - A missing or extra letter, or several wrong ones, is only very likely to be noticed. When it isn't,
   the code shows some other legal deal, with no warning.
 - The compiler, the claims of its standard library and the C that it generates are trusted.
@@ -126,5 +130,6 @@ The rest is only tested, much of it against a plain model that plays random game
   early, and the wording of messages.
 - A replay's `text` and its `typed` form, and the name that `tarot_card_name` gives.
 - That old codes keep their meaning. The codes of 2,003 deals are pinned.
+- That 4 MB of memory is enough for any typed deal or code.
 - That 2 MB of stack is enough. test/hosts.sh compares that figure with the compiler's, and calls the
   library from threads of that size. It also runs the other tests in C.

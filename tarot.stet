@@ -26,6 +26,10 @@ pub Refusal is Shown {
   }
 }
 
+// The most bytes that a typed deal may have. A longer text is refused whatever it holds, so a
+// caller needs to read only one byte more than this.
+export const max_typed_size = typed.max_size
+
 // Reads a typed deal and its tricks, checks them, and returns their code.
 export fn encode(text: [u8]) -> Text fails Refusal {
   claim (fails :unreadable(_)) == not typed.is_well_formed(text)

@@ -7,7 +7,8 @@ import cost
 import ./cards { Card }
 import ./deals { Contract, Deal }
 
-// Why a text couldn't be read. Lines count from 1, and there's no number for one that's missing.
+// Why a text couldn't be read. Lines count from 1. There's no number for one that's missing, or
+// for a text that's too long.
 pub data Typo { line: Int?, reason: Text }
 
 pub Typo is Shown {
@@ -34,6 +35,9 @@ type Draft {
   tricks: List<TypedTrick> = [],
 }
 
+// The most bytes that a typed deal may have. Reading takes many times a text's size in memory.
+pub const max_size = 65_536
+
 // Some editors begin a file with this.
 const byte_order_mark = "\u{feff}"
 
@@ -44,6 +48,10 @@ pub fn read(text: [u8]) -> Deal fails Typo {
 
   // Choosing the wrong file costs next to no memory, however large it is.
   claim if not fits(text) { cost.memory() <= 1024 }
+
+  if text.size > max_size {
+    fail Typo { line: none, reason: "the text is too long to be a deal (over {max_size} bytes)" }
+  }
 
   spec lines = lines_of(text)
   var draft = Draft {}

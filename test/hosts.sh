@@ -43,7 +43,17 @@ head -c 30000000 /dev/zero | tr '\0' '\n' | {
   test "$(wc -c)" -gt 29000000
 }
 refused "the code is too long to be a deal" replay "$(head -c 100000 /dev/zero | tr '\0' Z)"
-{ sed '/^dog/d' examples/four.txt; printf 'dog: '; yes EX | head -n 1000000 | tr '\n' ' '; } |
-  refused "the dog has 1,000,000 cards, and should have 6" encode
-{ cat examples/four.txt; seq 19 200000 | sed 's/.*/trick &: 1S 2S 3S 4S/'; } |
+
+with_dog_of() { sed '/^dog/d' examples/four.txt; printf 'dog: '; yes EX | head -n "$1" | tr '\n' ' '; }
+with_dog_of 21000 | refused "the dog has 21,000 cards, and should have 6" encode
+with_dog_of 1000000 | refused "$too_long" encode
+
+with_tricks_to() { cat examples/four.txt; seq 19 "$1" | sed 's/.*/trick &: 1S 2S 3S 4S/'; }
+with_tricks_to 2700 |
   refused "trick 19: player 2 played 1S, but had to play a card from their own hand" encode
+with_tricks_to 200000 | refused "$too_long" encode
+
+# dealcode passes on all of a text that's at the limit, and doesn't cut a longer one down to it.
+padded_to() { { cat examples/four.txt; head -c "$1" /dev/zero | tr '\0' '#'; } | head -c "$1"; }
+test "$(padded_to 65536 | dist/dealcode encode)" = "$(dist/dealcode encode < examples/four.txt)"
+padded_to 65537 | refused "$too_long" encode

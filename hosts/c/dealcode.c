@@ -1,6 +1,5 @@
 // A small command that calls the library, as the club's scoring program would.
 #include <stdio.h>
-#include <stdlib.h>
 #include <string.h>
 #include "tarot.h"
 
@@ -21,32 +20,16 @@ static int refuse(tarot_Text message) {
   return REFUSED;
 }
 
-// Returns all of standard input, for the caller to free, or NULL if it can't be read.
-static uint8_t *read_input(size_t *size) {
-  uint8_t *data = NULL;
-  *size = 0;
-  for (size_t capacity = 4096;; capacity *= 2) {
-    uint8_t *larger = realloc(data, capacity);
-    if (!larger) break;
-    data = larger;
-    *size += fread(data + *size, 1, capacity - *size, stdin);
-    if (ferror(stdin)) break;
-    if (*size < capacity) return data;
-  }
-  free(data);
-  return NULL;
-}
-
 static int encode(void) {
-  size_t size;
-  uint8_t *input = read_input(&size);
-  if (!input) {
+  // One byte over the limit is enough for the library to refuse a text, so the rest isn't read.
+  static uint8_t input[tarot_max_typed_size + 1];
+  size_t size = fread(input, 1, sizeof input, stdin);
+  if (ferror(stdin)) {
     perror("can't read the deal");
     return TROUBLE;
   }
 
   tarot_TextOrRefusal code = tarot_encode((tarot_Bytes){input, size});
-  free(input);
   if (code.kind == tarot_TextOrRefusal_failed) {
     tarot_Text message = tarot_refusal_message(&code.failed);
     tarot_drop_Refusal(&code.failed);

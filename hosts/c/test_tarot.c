@@ -55,8 +55,8 @@ static void test_plays(const tarot_Deal *deal, const char *code) {
 }
 
 // Encodes a text as README.md says to when memory has to be limited. The heap owns the result.
-static tarot_TryStatus encode_within_limit(tarot_Bytes text, const char *expected) {
-  tarot_Heap heap = {.limit = 1 << 20};
+static tarot_TryStatus encode_within(tarot_Bytes text, size_t limit, const char *expected) {
+  tarot_Heap heap = {.limit = limit};
   tarot_TextOrRefusal code;
   tarot_TryStatus status = tarot_TRY(&heap, code = tarot_encode(text));
   if (status == tarot_RETURNED) {
@@ -68,15 +68,13 @@ static tarot_TryStatus encode_within_limit(tarot_Bytes text, const char *expecte
 }
 
 static void test_memory_limit(tarot_Text typed, const char *code) {
-  enum { HUGE_TEXT = 1000000 };
-  uint8_t *padded = malloc(HUGE_TEXT);
-  EXPECT(padded);
-  memset(padded, '\n', HUGE_TEXT);
+  static uint8_t padded[tarot_max_typed_size];
+  memset(padded, '\n', sizeof padded);
   memcpy(padded, typed.data, typed.size);
 
-  EXPECT(encode_within_limit((tarot_Bytes){padded, HUGE_TEXT}, code) == tarot_OUT_OF_MEMORY);
-  EXPECT(encode_within_limit((tarot_Bytes){padded, typed.size}, code) == tarot_RETURNED);
-  free(padded);
+  EXPECT(encode_within((tarot_Bytes){padded, sizeof padded}, 1 << 18, code) == tarot_OUT_OF_MEMORY);
+  EXPECT(encode_within((tarot_Bytes){padded, sizeof padded}, 4 << 20, code) == tarot_RETURNED);
+  EXPECT(encode_within((tarot_Bytes){padded, typed.size}, 1 << 18, code) == tarot_RETURNED);
 }
 
 static void test_bad_input(void) {
