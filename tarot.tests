@@ -275,6 +275,24 @@ test "a text that's too long is refused for that, ahead of any other fault" {
   expect answer_to(padded("nonsense\n", 70_000)) == too_long
 }
 
+test "a deal may have a word processor's spaces" {
+  expect encode(four.replace(":", "\u{a0}:")) == encode(four)
+  expect encode(four.replace(" ", each("\u{202f}", "\u{2009}"))) == encode(four)
+  expect encode(three.replace("contract: garde sans", "contract: garde\u{a0}sans")) == encode(three)
+}
+
+test "a code may have a word processor's spaces and dashes" {
+  code = encode(four)
+  pasted = "{code[..5]}\u{a0}{code[5..20]}\u{2011}{code[20..40]}\u{2013}{code[40..]}"
+  expect decode(pasted) == decode(code)
+}
+
+test "such a space counts as one character of a code, and a part of one is refused" {
+  code = encode(four)
+  expect decode("{code[..5]}\u{a0}{code[5..9]}é{code[10..]}") fails :not_a_letter(11)
+  expect decode(concat([code[..5], [0xa0], code[5..]])) fails :not_a_letter(6)
+}
+
 test "a number with more in it than a deal is refused" {
   expect decode_deal(letters.write(Nat.from_u64(26).pow(95))) fails :too_long
 }
