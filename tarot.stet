@@ -11,6 +11,7 @@ import ./src/letters { BadCode }
 import ./src/number
 import ./src/play { IllegalPlay, Table }
 import ./src/replay { Replay }
+import ./src/spacing
 import ./src/typed { Typo }
 
 // Why a deal was given no code.
@@ -162,6 +163,36 @@ pub proof fn decoding_restores_what_was_typed(text: [u8]) {
 pub proof fn a_copy_shows_the_same_deal(code: [u8], copied: [u8]) {
   require letters.is_copy_of(copied, code)
   claim if decode(code) returns shown { decode(copied).deal == shown.deal }
+}
+
+// A word processor's space may stand for a plain one anywhere in a text that's within the limit.
+pub proof fn spaces_do_not_change_a_deal(text: [u8], pasted: [u8], at: Size, space: [u8]) {
+  require at < text.size, text[at] == ' ', spacing.is_space(space)
+  require pasted == text[..at] + space + text[at + 1..], typed.fits(pasted)
+  claim (encode(pasted) succeeds) == (encode(text) succeeds)
+  claim if encode(text) returns code { encode(pasted) == code }
+
+  prove text == text[..at] + [' '] + text[at + 1..]
+
+  spacing.counts_anywhere(text[..at], space, ' ', text[at + 1..], is_code: false)
+}
+
+// The same goes for its spaces and dashes in a code of any length.
+pub proof fn spaces_do_not_change_a_code(code: [u8], pasted: [u8], at: Size, fancy: [u8]) {
+  require at < code.size, spacing.counts_as(fancy, code[at], is_code: true)
+  require pasted == code[..at] + fancy + code[at + 1..]
+  claim (decode(pasted) succeeds) == (decode(code) succeeds)
+  claim if decode(code) returns shown { decode(pasted).deal == shown.deal }
+
+  prove code == code[..at] + [code[at]] + code[at + 1..]
+
+  spacing.counts_anywhere(code[..at], fancy, code[at], code[at + 1..], is_code: true)
+  letters.bare_joins(code[..at], fancy)
+  letters.bare_joins(code[..at] + fancy, code[at + 1..])
+  letters.bare_joins(code[..at], [code[at]])
+  letters.bare_joins(code[..at] + [code[at]], code[at + 1..])
+  prove letters.bare(fancy) == [] by { unfold letters.bare(fancy) 4 }
+  prove letters.bare(pasted) == letters.bare(code)
 }
 
 // If one letter of a code is replaced by another, it's refused, however either of them is spaced

@@ -2,6 +2,7 @@
 
 import big { Nat }
 import ./number { Choice, put_digit, take_digit }
+import ./spacing
 
 // What's written is 1 more than a multiple of this, the largest prime below 26^3. A wrong letter or
 // a swap of neighbors changes the number by a product of small factors, so it's always noticed.
@@ -51,6 +52,7 @@ pub fn write(take value: Nat) -> Text {
 pub fn read(code: [u8]) -> Nat fails BadCode {
   claim succeeds == (is_readable(code) and passes_the_check(code))
   claim if succeeds { result.value() == base_26(bare(code)) / check_prime }
+  claim if fails :not_a_letter(position) { is_first_stray(code, position) }
 
   var value = Nat.zero(), count = 0
   for at, byte in code {
@@ -81,10 +83,21 @@ pub spec fn bare(code: [u8]) -> [u8] {
   }
 }
 
-// True if the code has only letters, white space and hyphens, and not too many letters.
+// True if the code has only letters, white space and hyphens or dashes, and not too many letters.
 pub spec fn is_readable(code: [u8]) -> Bool {
-  bare(code).size <= max_letters
-    and every byte in code { byte is 'A'..='Z' | 'a'..='z' | '-' or byte.is_space() }
+  bare(code).size <= max_letters and are_allowed(spacing.plain(code, is_code: true))
+}
+
+spec fn are_allowed(bytes: [u8]) -> Bool {
+  every byte in bytes { byte is 'A'..='Z' | 'a'..='z' | '-' or byte.is_space() }
+}
+
+// True if this character, counting from 1, is the first that doesn't belong in a code.
+spec fn is_first_stray(code: [u8], position: Int) -> Bool {
+  plain = spacing.plain(code, is_code: true)
+  1 <= position <= plain.size
+    and are_allowed(plain[..position - 1])
+    and not are_allowed(plain[..position])
 }
 
 pub spec fn passes_the_check(code: [u8]) -> Bool { base_26(bare(code)) % check_prime == 1 }
@@ -146,6 +159,12 @@ proof fn few_capitals(value: Int, count: Int) {
 proof fn capitals_are_bare(code: [u8]) {
   require every letter in code { 'A' <= letter <= 'Z' }
   claim bare(code) == code
+}
+
+pub proof fn bare_joins(a: [u8], b: [u8]) {
+  claim bare(a + b) == bare(a) + bare(b)
+
+  if not b.is_empty() { bare_joins(a, b[..b.size - 1]) }
 }
 
 // No two codes that pass the check are one wrong letter or one swap apart.

@@ -6,6 +6,7 @@ part typed_form, typed_proof
 import cost
 import ./cards { Card }
 import ./deals { Contract, Deal }
+import ./spacing
 
 // Why a text couldn't be read. Lines count from 1. There's no number for one that's missing, or
 // for a text that's too long.

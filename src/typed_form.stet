@@ -40,9 +40,11 @@ type Part =
   | hand
   | trick
 
-// The text's lines, without their comments or the white space around them.
+// The text's lines, with plain spaces, and without their comments or the white space around them.
 spec fn lines_of(text: [u8]) -> List<List<u8>> {
-  (text.strip_prefix([0xef, 0xbb, 0xbf]) else text).parts('\n').map(line => line.cut('#').0.trim())
+  plain = spacing.plain(text, is_code: false)
+  (plain.strip_prefix([0xef, 0xbb, 0xbf]) else plain).parts('\n')
+    .map(line => line.cut('#').0.trim())
 }
 
 spec fn wording(typed: [u8]) -> [u8] {
