@@ -10,9 +10,6 @@ Française de Tarot, and these are the places where the circle may play differen
   change which cards are legal. An announced slam is kept, since it gives the taker the first lead.
 - **Should cards have French initials?** They have English ones, as SPEC.md is in English. A code
   doesn't depend on them.
-- **Should a word processor's spaces and dashes be accepted?** They're refused, as only ASCII is read.
-  But French autocorrection puts a no-break space before a colon, which gives the puzzling
-  `"dealer " isn't a part of a deal`, and a code that's pasted from an e-mail may have one too.
 - **Must a missing or extra letter always be noticed?** About one in 17,573 isn't. The code of
   examples/three.txt ends in `EVB`, and with `EVAB` it shows a different deal. Any code that ends in B
   passes the check with that slip, and `B` alone is a deal. Ruling this out takes a new form of code,
@@ -27,6 +24,8 @@ Française de Tarot, and these are the places where the circle may play differen
 6. A code that has been shared means the same deal in every later version.
 7. No typed deal or code, however wrong or long, crashes the scoring program.
 8. No code, even a made-up one, shows an illegal deal.
+9. Within the size limit, a deal or a code means the same with the word processor's spaces and dashes
+   that README.md lists as with plain ones.
 
 ## Other rules
 - A deal that the table could have annulled, for a bare 1 of trumps (petit sec), is accepted.
@@ -34,5 +33,6 @@ Française de Tarot, and these are the places where the circle may play differen
 - If a deal has several faults, a text that's too long is reported first, and then a line that can't
   be read. After that they come in the order of the game: the seats, the cards dealt, the call, the
   discard, and then the tricks.
+- A refusal quotes a word processor's space as a plain one. The size limit counts its two or three bytes.
 - Play that stops early gets no code, but an illegal card in it is still named.
 - An A at the start of a code is a leading zero. It's never written, and is ignored when read.

@@ -44,8 +44,12 @@ examples/ has a deal for each size of table. Players are numbered from 1, in the
 
 A card is `1` to `10`, `J`, `N` (knight), `Q` or `K`, and then `S`, `H`, `D` or `C`. The trumps are
 `T1` to `T21`, and the Excuse is `EX`. Case doesn't matter, commas may go between cards, and `#`
-begins a comment. In a code, case, white space and hyphens don't matter. Outside comments, deals
-and codes are plain ASCII, so a no-break space or a long dash from a word processor is refused.
+begins a comment. In a code, case, white space and hyphens don't matter.
+
+Text may come from a word processor or an e-mail, in UTF-8. Its no-break, thin and narrow no-break
+spaces (U+00A0, U+2009 and U+202F) count as plain spaces, and in a code, its dashes (U+2010 to U+2014)
+count as hyphens. Anything else outside ASCII is refused, except in a comment, which may be in any
+encoding, and for a byte order mark at the start of a deal.
 
 A typed deal may have 65,536 bytes at most, comments included. A longer text is refused as unreadable,
 whatever it holds. That's the only case in which a legal deal is refused.
@@ -113,6 +117,10 @@ These are proved, for every input:
   choice with one option leaves the number as it would be without it. A code is never padded.
 - **A code with one wrong letter, or two different neighbors swapped, is refused.**
 - **A code shows the same deal in any case,** and with any ASCII spaces, tabs, line breaks and hyphens.
+- **A word processor's spacing changes no deal.** With one of its spaces for a plain one, a text within
+  the size limit gets the same code, or is still refused. With one of its spaces or dashes, a code
+  shows the same deal, or is still refused. Each counts as one character when a refusal says which
+  character of a code isn't a letter.
 - **Any code that's accepted shows a legal deal,** and the replay's `tricks` have each card, who played
   it and whether it was forced.
 - **A replay has the right `partner`, and the right `winner` for each trick,** even when the Excuse
@@ -127,7 +135,7 @@ The proofs stop here:
 
 The rest is only tested, much of it against a plain model that plays random games:
 - Which fault is named for an illegal setup or an unreadable text, the trick at which a play stopped
-  early, and the wording of messages.
+  early, and the wording of messages. That includes getting the same refusal with either spacing.
 - A replay's `text` and its `typed` form, and the name that `tarot_card_name` gives.
 - That old codes keep their meaning. The codes of 2,003 deals are pinned.
 - That 4 MB of memory is enough for any typed deal or code.

@@ -12,7 +12,7 @@ pub const check_prime = 17_573
 pub const max_letters = 100
 
 pub type BadCode =
-  | not_a_letter(Int)  // This is the position of the byte, counting from 1.
+  | not_a_letter(Int)  // This is the position of the character, counting from 1.
   | too_long
   | mistyped
 
@@ -48,20 +48,33 @@ pub fn write(take value: Nat) -> Text {
   code.into_text() else panic("capitals are text")
 }
 
-// Returns the number that a code stands for. Case, and ASCII white space and hyphens, don't matter.
+// Returns the number that a code stands for. Case, white space, hyphens and dashes don't matter.
 pub fn read(code: [u8]) -> Nat fails BadCode {
   claim succeeds == (is_readable(code) and passes_the_check(code))
   claim if succeeds { result.value() == base_26(bare(code)) / check_prime }
   claim if fails :not_a_letter(position) { is_first_stray(code, position) }
 
-  var value = Nat.zero(), count = 0
-  for at, byte in code {
-    invariant is_readable(code[..at]) and count == bare(code[..at]).size
+  // A code may be of any length, so it's read where it lies, and not copied with plain spacing.
+  var value = Nat.zero(), count = 0, at = 0, position = 0
+  spec var seen: [u8] = []
+  while at < code.size {
+    decreases code.size - at
+    invariant 0 <= position <= at <= code.size and position == seen.size and are_allowed(seen)
+    invariant seen + spacing.plain(code[at..], is_code: true) == spacing.plain(code, is_code: true)
+    invariant count == bare(code[..at]).size <= max_letters
     invariant value.value() == base_26(bare(code[..at]))
 
-    prove bare(code[..at + 1]).size <= bare(code).size
+    (byte, size) = spacing.first_byte(code[at..], is_code: true)
+    prove bare(code[..at + size]) == bare(code[..at]) + bare([byte]) by {
+      unfold bare(code[..at + size]) 3
+    }
+
+    prove bare(code[..at + size]).size <= bare(code).size
+    spec seen = seen + [byte]
+    at += size
+    position += 1
     if byte.is_space() or byte == '-' { continue }
-    if not byte.is_letter() { fail :not_a_letter(at + 1) }
+    if not byte.is_letter() { fail :not_a_letter(position) }
     if count == max_letters { fail :too_long }
     count += 1
     put_digit(edit value, Choice { index: byte.lower_ascii() - 'a', count: 26 })

@@ -14,12 +14,13 @@ test "the letters are the number times 17,573, plus 1, in base 26" {
 
 test "case, spaces, hyphens and line breaks are ignored" {
   expect read(" bZ-z\r\nv\n").to_u64() == 2
+  expect read(each("BZ\u{a0}ZV", "BZ\u{2013}ZV")).to_u64() == 2
 }
 
 test "what isn't a code is refused" {
   expect read(each("", " - ", "BZZ", "BZZVV")) fails :mistyped
   expect read("BZ2V") fails :not_a_letter(3)
-  expect read(each("BZ\u{a0}ZV", "BZ\u{2013}ZV")) fails :not_a_letter(3)
+  expect read(each("BZ\u{2002}ZV", "BZ\u{2015}ZV")) fails :not_a_letter(3)
   expect read([0xff]) fails :not_a_letter(1)
   expect read("Z".repeat(101)) fails :too_long
 }

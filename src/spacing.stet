@@ -1,5 +1,34 @@
 // The spaces and dashes that a word processor puts in place of plain ones, in UTF-8.
 
+// Returns the plain byte that the start of the text counts as, and how many bytes stand for it.
+// Dashes count as hyphens only in a code.
+pub fn first_byte(text: [u8], is_code: Bool) -> (u8, Size) {
+  proved require not text.is_empty()
+
+  if text[0] < 0x80 { return (text[0], 1) }
+  if text.starts_with("\u{a0}") { return (' ', 2) }
+  if text.starts_with("\u{2009}") or text.starts_with("\u{202f}") { return (' ', 3) }
+  if is_code and text is [0xe2, 0x80, 0x90..=0x94, ..] { ('-', 3) } else { (text[0], 1) }
+}
+
+// Returns the text with a plain space for each of those spaces. All other bytes stay as they are.
+pub fn with_plain_spaces(text: [u8]) -> List<u8> {
+  claim result == plain(text, is_code: false)
+
+  var changed = List<u8>(), at = 0
+  while at < text.size {
+    decreases text.size - at
+    invariant changed.size <= at <= text.size
+    invariant changed + plain(text[at..], is_code: false) == plain(text, is_code: false)
+
+    (byte, size) = first_byte(text[at..], is_code: false)
+    changed.push(byte)
+    at += size
+  }
+
+  changed
+}
+
 // True of the no-break space, the thin space and the narrow no-break space.
 pub spec fn is_space(bytes: [u8]) -> Bool { bytes is [0xc2, 0xa0] | [0xe2, 0x80, 0x89 | 0xaf] }
 

@@ -55,8 +55,9 @@ pub fn read(text: [u8]) -> Deal fails Typo {
   }
 
   spec lines = lines_of(text)
+  plain = spacing.with_plain_spaces(text)
   var draft = Draft {}
-  for at, whole_line in (text.strip_prefix(byte_order_mark) else text).split('\n').list() {
+  for at, whole_line in (plain.strip_prefix(byte_order_mark) else plain).split('\n').list() {
     invariant are_readable(lines[..at]) and draft.has_read(lines[..at])
 
     content = whole_line.cut('#').0.trim()
