@@ -374,6 +374,14 @@ test "the size limit counts a word processor's spaces as they were given" {
   expect answer_to(padded(pasted, 65_537)) == too_long
 }
 
+fn answer_with(last_line: Str) -> Text { answer_to(concat([four, last_line])) }
+
+test answer_with {
+  "handful: T1 T2" => `line 29: "handful" isn't a part of a deal`
+  "tricks won: 12" => `line 29: "tricks won" isn't a part of a deal`
+  "hand 6: 1S"     => `line 29: the next hand should be "hand 5"`
+}
+
 test "a number with more in it than a deal is refused" {
   expect decode_deal(letters.write(Nat.from_u64(26).pow(95))) fails :too_long
 }
