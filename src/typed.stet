@@ -79,6 +79,11 @@ fn Draft.add_line(edit self, line: Int, content: [u8]) fails BadLine {
   claim succeeds == is_readable(content, (old self).count_of(part_of(content)))
   claim if succeeds { @adds_to(old self, part_of(content), value_of(content)) }
 
+  // An unknown label is refused as such, and is never taken for a slip in some other part.
+  claim if part_of(content) == :unknown and content.has(':') {
+    fails BadLine { reason } and reason.ends_with("isn't a part of a deal")
+  }
+
   (before, after) = content.cut(':')
   value = after else fail BadLine { reason: "there's no colon" }
   label = normalized(before)

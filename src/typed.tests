@@ -74,6 +74,21 @@ test complaint {
   "trick 2:", "trick 2: 3S 4S" => "line 11: trick 2 has 3 cards, for 2 hands"
 }
 
+test "hand and trick name a part unless a letter follows" {
+  kind = each("hand", "trick")
+  for next in u8(0)..=255 {
+    if next is '#' | '\n' { continue }
+    label = concat([kind.upper_ascii(), [next], "9"])
+    reason = if next is 'A'..='Z' | 'a'..='z' {
+      "\"{label.utf8_lossy()}\" isn't a part of a deal"
+    } else {
+      "the next {kind} should be \"{kind} 1\""
+    }
+
+    expect (read(concat([label, ": 1S"])) fails typo) and typo == Typo { line: 1, reason }
+  }
+}
+
 test "a long quote ends between two characters" {
   // The é is the 24th and 25th bytes.
   expect complaint("dealer: 3", "Tournoi de Lyon, le 9 février: 3")

@@ -67,8 +67,13 @@ spec fn part_of(line: [u8]) -> Part {
   if label == "called" { return :called }
   if label == "dog" { return :dog }
   if label == "discard" { return :discard }
-  if label.starts_with("hand") { return :hand }
-  if label.starts_with("trick") { :trick } else { :unknown }
+  if first_letters(label) == "hand" { return :hand }
+  if first_letters(label) == "trick" { :trick } else { :unknown }
+}
+
+// The letters that a label starts with, up to the first byte that isn't one.
+spec fn first_letters(label: [u8]) -> [u8] {
+  label[..label.find_where(byte => not byte.is_letter()) else label.size]
 }
 
 // What follows the colon, in each line for this part.
