@@ -34,5 +34,7 @@ Française de Tarot, and these are the places where the circle may play differen
   be read. After that they come in the order of the game: the seats, the cards dealt, the call, the
   discard, and then the tricks.
 - A refusal quotes a word processor's space as a plain one. The size limit counts its two or three bytes.
+- A label in which `hand` or `trick` is followed directly by a letter from A to Z, as in `handful`, isn't
+  a part of a deal. Any other that starts with those words is taken for a hand or a trick.
 - Play that stops early gets no code, but an illegal card in it is still named.
 - An A at the start of a code is a leading zero. It's never written, and is ignored when read.

@@ -95,10 +95,10 @@ fn Draft.add_line(edit self, line: Int, content: [u8]) fails BadLine {
     "called" => set_once(edit @called, read_card(value.trim()), label)
     "dog" => set_once(edit @dog, read_cards(value), label)
     "discard" => set_once(edit @discard, read_cards(value), label)
-    else => if label.starts_with("hand") {
+    else => if starts_with_word(label, "hand") {
       check_next(label, "hand", @hands.size + 1)
       @hands.push(read_cards(value))
-    } else if label.starts_with("trick") {
+    } else if starts_with_word(label, "trick") {
       check_next(label, "trick", @tricks.size + 1)
       @tricks.push(TypedTrick { line, plays: read_cards(value) })
     } else {
@@ -152,6 +152,11 @@ fn missing(label: Str) -> Typo {
 fn set_once<T: Owned>(edit slot: T?, take value: T, label: Str) fails BadLine {
   if slot is not none { fail BadLine { reason: "\"{label}\" was already given" } }
   slot = value
+}
+
+// True if the label starts with this word, and not with a longer one, as "handful" does.
+fn starts_with_word(label: Str, word: Str) -> Bool {
+  label.starts_with(word) and not (label.get(word.size) is some(next) and next.is_letter())
 }
 
 fn check_next(label: Str, kind: Str, next: Int) fails BadLine {
