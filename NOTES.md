@@ -1,19 +1,8 @@
 # Notes
 
 ## Open questions
-SPEC.md names the game but not its rules. The library follows the rules of the Fédération
-Française de Tarot, and these are the places where the circle may play differently.
-- **How many play?** Three, four and five players are all accepted. With five, the first lead may
-  be in the called suit only if it is the called card itself. Some tables allow any lead. If that
-  lead is the Excuse, the next player may open the called suit with any card.
-- **Are handfuls (poignées) and bids that lost part of a deal?** They aren't kept, since they don't
-  change which cards are legal. An announced slam is kept, since it gives the taker the first lead.
-- **Should cards have French initials?** They have English ones, as SPEC.md is in English. A code
-  doesn't depend on them.
-- **Must a missing or extra letter always be noticed?** About one in 17,573 isn't. The code of
-  examples/three.txt ends in `EVB`, and with `EVAB` it shows a different deal. Any code that ends in B
-  passes the check with that slip, and `B` alone is a deal. Ruling this out takes a new form of code,
-  which would break rule 6 unless the old form were still read.
+- **Is an accented letter a letter after `hand` or `trick`?** Only A to Z count, since the rest of what's
+  outside ASCII was to be refused as before. So `handé: 1S` still gets `the next hand should be …`.
 
 ## Rules that must always hold
 1. A code gives back exactly the hands, dog, discard and played cards that it was made from.
@@ -28,6 +17,9 @@ Française de Tarot, and these are the places where the circle may play differen
    that README.md lists as with plain ones.
 
 ## Other rules
+- The rules are those of the Fédération Française de Tarot, as README.md gives them. With five players,
+  after a first lead of the Excuse, the next player may open the called suit with any card.
+- Handfuls (poignées) and bids that lost aren't kept.
 - A deal that the table could have annulled, for a bare 1 of trumps (petit sec), is accepted.
 - With five players, a taker who holds all four kings may still call a king, and play alone.
 - If a deal has several faults, a text that's too long is reported first, and then a line that can't
