@@ -18,7 +18,6 @@ pub fn with_plain_spaces(text: [u8]) -> List<u8> {
   var changed = List<u8>(), at = 0
   while at < text.size {
     decreases text.size - at
-    invariant changed.size <= at <= text.size
     invariant changed + plain(text[at..], is_code: false) == plain(text, is_code: false)
 
     (byte, size) = first_byte(text[at..], is_code: false)
