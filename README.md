@@ -97,9 +97,9 @@ costs three letters, and lets only about one garbled code in 17,573 pass for a d
 
 ## What's proved, and what's tested
 The rules of the game and the typed form are each written a second time for the proofs, apart from
-the code. They're at the ends of src/deals.stet, src/duties.stet, src/play.stet, src/replay.stet and
-src/cards.stet, and in src/typed_form.stet. A proof shows that the code agrees with them, and not
-that they're the rules that your table plays.
+the code. They're at the ends of src/deals.stet, src/duties.stet, src/play.stet, src/replay.stet,
+src/cards.stet and src/spacing.stet, and in src/typed_form.stet. A proof shows that the code agrees
+with them, and not that they're the rules that your table plays.
 
 These are proved, for every input:
 - **A deal comes back.** Its code is never refused, and gives the same seats, contract, slam, call and
