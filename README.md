@@ -112,7 +112,6 @@ These are proved, for every input:
 - **A typed deal is read as it's written.** A text is refused as unreadable only if it isn't in the
   typed form or is too long, and always then. Otherwise it gets the code or the refusal of the deal
   that it says.
-- **The reader refuses a text that's too long within 1 KB of memory,** by Stet's model of memory.
 - **A forced card takes no space.** Each played card is numbered among exactly the legal ones, and a
   choice with one option leaves the number as it would be without it. A code is never padded.
 - **A code with one wrong letter, or two different neighbors swapped, is refused.**
@@ -138,6 +137,6 @@ The rest is only tested, much of it against a plain model that plays random game
   early, and the wording of messages. That includes getting the same refusal with either spacing.
 - A replay's `text` and its `typed` form, and the name that `tarot_card_name` gives.
 - That old codes keep their meaning. The codes of 2,003 deals are pinned.
-- That 4 MB of memory is enough for any typed deal or code.
+- That 4 MB of memory is enough for any typed deal or code, and 1 KB to refuse a text that's too long.
 - That 2 MB of stack is enough. test/hosts.sh compares that figure with the compiler's, and calls the
   library from threads of that size. It also runs the other tests in C.

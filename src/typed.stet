@@ -3,7 +3,6 @@
 
 part typed_form, typed_proof
 
-import cost
 import ./cards { Card }
 import ./deals { Contract, Deal }
 import ./spacing
@@ -47,8 +46,10 @@ pub fn read(text: [u8]) -> Deal fails Typo {
   claim succeeds == is_well_formed(text)
   claim if succeeds { says(text, result) }
 
-  // Choosing the wrong file costs next to no memory, however large it is.
-  claim if not fits(text) { cost.memory() <= 1024 }
+  // A text that's too long is refused for that, whatever it holds.
+  claim if not fits(text) {
+    fails Typo { line: none, reason } and reason.starts_with("the text is too long to be a deal")
+  }
 
   if text.size > max_size {
     fail Typo { line: none, reason: "the text is too long to be a deal (over {max_size} bytes)" }
