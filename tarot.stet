@@ -57,6 +57,8 @@ export fn decode(code: [u8]) -> Replay fails BadCode {
     letters.passes_the_check(code) and is_code_of(code, result.deal)
   }
 
+  claim if fails :not_a_letter(position) { letters.is_first_stray(code, position) }
+
   // Not even a made-up code shows an illegal deal.
   claim if succeeds { is_legal(result.deal) }
   claim if succeeds { replay.retells(result.tricks, result.deal) }
@@ -110,6 +112,7 @@ fn decode_deal(code: [u8]) -> Deal fails BadCode {
 
   claim if succeeds { letters.passes_the_check(code) and is_code_of(code, result) }
   claim if succeeds { is_legal(result) }
+  claim if fails :not_a_letter(position) { letters.is_first_stray(code, position) }
 
   var rest = letters.read(code)
   spec whole = rest.value()

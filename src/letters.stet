@@ -106,7 +106,7 @@ spec fn are_allowed(bytes: [u8]) -> Bool {
 }
 
 // True if this character, counting from 1, is the first that doesn't belong in a code.
-spec fn is_first_stray(code: [u8], position: Int) -> Bool {
+pub spec fn is_first_stray(code: [u8], position: Int) -> Bool {
   plain = spacing.plain(code, is_code: true)
   1 <= position <= plain.size
     and are_allowed(plain[..position - 1])
