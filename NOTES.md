@@ -1,32 +1,39 @@
 # Notes
 
 ## Open questions
-- **Is an accented letter a letter after `hand` or `trick`?** Only A to Z count, since the rest of what's
-  outside ASCII was to be refused as before. So `handé: 1S` still gets `the next hand should be …`.
+None.
 
 ## Rules that must always hold
-1. A code gives back exactly the hands, dog, discard and played cards that it was made from.
+1. A code gives back exactly the hands, dog, discard, handfuls and played cards that it was made from.
 2. An illegal play never gets a code. The refusal names its trick and the duty that it broke.
 3. A legal deal is never refused, unless its text has over 65,536 bytes.
 4. A card that was the only legal choice takes no space in the code.
 5. A code with one wrong letter, or two neighbors swapped, never shows some other deal.
-6. A code that has been shared means the same deal in every later version.
+6. A code that has been shared means the same deal in every later version, and a deal without
+   handfuls keeps the code that it had before they were kept.
 7. No typed deal or code, however wrong or long, crashes the scoring program.
-8. No code, even a made-up one, shows an illegal deal.
+8. No code, even a made-up one, shows an illegal deal, or a handful that couldn't be held.
 9. Within the size limit, a deal or a code means the same with the word processor's spaces and dashes
    that README.md lists as with plain ones.
+10. The two sides' card points total 91, and the players' scores total zero.
 
 ## Other rules
 - The rules are those of the Fédération Française de Tarot, as README.md gives them. With five players,
   after a first lead of the Excuse, the next player may open the called suit with any card.
-- Handfuls (poignées) and bids that lost aren't kept.
+- Bids that lost aren't kept, and nor are the cards that were shown in a handful (poignée).
+- A player may show a smaller handful than they hold, or none. The Excuse counts toward one even if
+  the player has other trumps to spare.
+- A deal that C fills in may list its handfuls in any order. One that gives a player two is refused,
+  with `player 3 has more than one handful`.
 - A deal that the table could have annulled, for a bare 1 of trumps (petit sec), is accepted.
 - With five players, a taker who holds all four kings may still call a king, and play alone.
 - If a deal has several faults, a text that's too long is reported first, and then a line that can't
   be read. After that they come in the order of the game: the seats, the cards dealt, the call, the
-  discard, and then the tricks.
+  discard, the handfuls from the lowest-numbered player up, and then the tricks.
 - A refusal quotes a word processor's space as a plain one. The size limit counts its two or three bytes.
-- A label in which `hand` or `trick` is followed directly by a letter from A to Z, as in `handful`, isn't
-  a part of a deal. Any other that starts with those words is taken for a hand or a trick.
+- A label is taken for a hand, a handful or a trick if it starts with that word, and no letter follows
+  directly, as one does in `handfuls`. Only A to Z are letters there.
+- Any whole number is read as a player's, so `handful 0: single` is refused for its player, as
+  `dealer: 0` is, and not as unreadable.
 - Play that stops early gets no code, but an illegal card in it is still named.
 - An A at the start of a code is a leading zero. It's never written, and is ignored when read.
