@@ -70,7 +70,7 @@ pub fn random_game(edit rng: Rng) -> Game {
     winners[size - 1] = winners[size - 2]
   }
 
-  deal = Deal { dealer, taker, contract, slam, called, hands, dog, discard, plays }
+  deal = Deal { dealer, taker, contract, slam, called, hands, dog, discard, plays, handfuls: [] }
   Game { deal, turns, winners }
 }
 

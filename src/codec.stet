@@ -68,7 +68,18 @@ fn take_setup(edit rest: Nat) -> Deal {
   discard = take_discard(edit rest, held, deals.discard_size(players, contract))
   prove deals.is_legal_discard(hands[taker - 1] + dog, discard)
 
-  deal = Deal { dealer, taker, contract, slam, called, hands, dog, discard, plays: [] }
+  deal = Deal {
+    dealer,
+    taker,
+    contract,
+    slam,
+    called,
+    hands,
+    dog,
+    discard,
+    plays: [],
+    handfuls: [],
+  }
 
   // Each stage has taken its own part of the number.
   prove after_bidding(old rest.value(), bidding_of(deal)) == dealing

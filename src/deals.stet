@@ -12,6 +12,11 @@ pub table Contract | label: Str     | takes_dog: Bool {
   garde_contre     | "garde contre" | false
 }
 
+// The sizes of a handful (poignée), from the smallest up.
+pub type HandfulSize = single | double | triple
+
+pub data Handful { player: Int, size: HandfulSize }
+
 // Players are numbered from 1, in the order of play. Only the cards are limited by their type, so
 // that a wrong deal from C is refused with a reason and doesn't stop the program.
 pub data Deal {
@@ -29,6 +34,8 @@ pub data Deal {
   discard: List<Card>,
   // Every card in the order that it was played, one trick after another.
   plays: List<Card>,
+  // The handfuls that were shown, with at most one for each player.
+  handfuls: List<Handful>,
 }
 
 pub const min_players = 3
@@ -51,7 +58,8 @@ pub fn discard_size(players: PlayerCount, contract: Contract) -> Size {
   if contract.takes_dog { dog_size(players) } else { 0 }
 }
 
-// Returns the same deal with its hands, dog and discard in the deck's order.
+// Returns the same deal with its hands, dog and discard in the deck's order, and its handfuls in
+// the players'.
 pub fn Deal.tidied(self) -> Deal {
   claim is_same_deal(result, self)
   claim if has_legal_setup(self) { is_tidy(result) }
@@ -67,16 +75,27 @@ pub fn Deal.tidied(self) -> Deal {
     hands: @hands.map(hand => cards.in_order(hand)),
     dog: cards.in_order(@dog),
     discard: cards.in_order(@discard),
+    handfuls: by_player(@handfuls),
   }
 }
+
+fn by_player(handfuls: [Handful]) -> List<Handful> { handfuls.sorted_by(handful => handful.player) }
 
 pub spec fn is_tidy(deal: Deal) -> Bool {
   every hand in deal.hands { is_in_order(hand) }
     and is_in_order(deal.dog)
     and is_in_order(deal.discard)
+    and are_by_player(deal.handfuls)
 }
 
-// True if two deals differ only in the order of the cards within a hand, the dog or the discard.
+pub spec fn are_by_player(handfuls: [Handful]) -> Bool {
+  every at in 0..handfuls.size {
+    every earlier in 0..at { handfuls[earlier].player < handfuls[at].player }
+  }
+}
+
+// True if two deals differ only in the order of the cards within a hand, the dog or the discard,
+// and in the order of the handfuls.
 pub spec fn is_same_deal(a: Deal, b: Deal) -> Bool {
   a.dealer == b.dealer
     and a.taker == b.taker
@@ -88,6 +107,7 @@ pub spec fn is_same_deal(a: Deal, b: Deal) -> Bool {
     and is_permutation(a.dog, b.dog)
     and is_permutation(a.discard, b.discard)
     and a.plays == b.plays
+    and is_permutation(a.handfuls, b.handfuls)
 }
 
 // Returns what a taker with this hand may call. With five players that's a king, or a queen for
@@ -147,6 +167,26 @@ pub fn discard_options(held: [Card], size: Size) -> DiscardOptions {
   DiscardOptions { plain, plain_count, trumps, trump_count: size - plain_count }
 }
 
+// The trumps that a single, a double and a triple handful take.
+table handful_trumps(players: PlayerCount) -> [Int; 3] {
+  3    => [13, 15, 18]
+  4    => [10, 13, 15]
+  else => [8, 10, 13]
+}
+
+// Returns how many of the sizes of handful this player has the trumps for, from the single up.
+pub fn Deal.sizes_held(self, player: Int) -> Size {
+  require @is_seated(), 1 <= player <= @hands.size
+  claim result <= 3
+  claim every size: HandfulSize {
+    (Int(size) < result) == can_show(self, Handful { player, size })
+  }
+
+  var trumps = @hands[player - 1].count(card => not card.is_plain())
+  if player == @taker and @contract.takes_dog { trumps += @dog.count(card => not card.is_plain()) }
+  handful_trumps(@hands.size).count(needed => needed <= trumps)
+}
+
 pub type Pile = hand(Int) | dog | discard
 
 pub data WrongSize { pile: Pile, size: Int, expected: Int }
@@ -164,6 +204,9 @@ pub type Fault =
   | king_or_oudler_discarded(Card)
   | needless_trump_discarded(Card)
   | unfinished(Int)  // This is the first trick that wasn't completed.
+  | no_player_for_handful(Int)
+  | second_handful(Int)
+  | too_few_trumps(Handful)
 
 pub Fault is Shown {
   fn text(self) -> Text {
@@ -179,6 +222,10 @@ pub Fault is Shown {
       :king_or_oudler_discarded(card) => "{card} was discarded, but a king or an oudler may not be"
       :needless_trump_discarded(card) => "{card} was discarded while a plain card could have been"
       :unfinished(trick) => "the play stops before the end of trick {trick}"
+      :no_player_for_handful(player) => "there's no player {player} to show a handful"
+      :second_handful(player) => "player {player} has more than one handful"
+      :too_few_trumps(handful) =>
+        "player {handful.player} has too few trumps for a {handful.size.name} handful"
     }
   }
 }
@@ -207,7 +254,7 @@ pub fn Deal.is_complete(self) -> Bool {
     and @plays.size == play_count(players)
 }
 
-// Fails with the first fault in the seats, the cards dealt, the call or the discard.
+// Fails with the first fault in the seats, the cards dealt, the call, the discard or the handfuls.
 pub fn Deal.check_setup(self) fails Fault {
   claim succeeds == has_legal_setup(self)
 
@@ -229,6 +276,7 @@ pub fn Deal.check_setup(self) fails Fault {
 
   check_size(:discard, @discard, discard_size(players, @contract))
   check_discard(with_dog(taker_hand, @dog), @discard)
+  @check_handfuls()
 }
 
 fn check_dealing(hands: [List<Card>], dog: [Card]) fails Fault {
@@ -278,10 +326,22 @@ fn check_discard(held: [Card], discard: [Card]) fails Fault {
   if trumps.get(options.trump_count) is some(card) { fail :needless_trump_discarded(card) }
 }
 
+fn Deal.check_handfuls(self) fails Fault {
+  require @is_seated()
+  claim succeeds == has_legal_handfuls(self)
+
+  for handful in by_player(@handfuls) {
+    player = handful.player
+    if not 1 <= player <= @hands.size { fail :no_player_for_handful(player) }
+    if @handfuls.count(other => other.player == player) > 1 { fail :second_handful(player) }
+    if Int(handful.size) >= @sizes_held(player) { fail :too_few_trumps(handful) }
+  }
+}
+
 // The rest of this file restates the federation's rules for the claims, and shares no code with
 // the functions above.
 
-// True if the seats, the cards dealt, the call and the discard all keep to the rules.
+// True if the seats, the cards dealt, the call, the discard and the handfuls all keep to the rules.
 pub spec fn has_legal_setup(deal: Deal) -> Bool {
   players = deal.hands.size
   if not (3 <= players <= 5 and 1 <= deal.dealer <= players and 1 <= deal.taker <= players) {
@@ -293,6 +353,7 @@ pub spec fn has_legal_setup(deal: Deal) -> Bool {
     and is_legal_call(players, hand, deal.called)
     and deal.discard.size == (if deal.contract is :petite | :garde { deal.dog.size } else { 0 })
     and is_legal_discard(hand + deal.dog, deal.discard)
+    and has_legal_handfuls(deal)
 }
 
 // The dog has six cards, or three if five play, and the players share the rest of the 78 equally.
@@ -340,3 +401,26 @@ spec fn has_no_needless_trump(held: [Card], discard: [Card]) -> Bool {
 spec fn is_small(card: Card) -> Bool {
   if card.suit == :trumps { 2 <= card.rank <= 20 } else { card.suit != :excuse and card.rank < 14 }
 }
+
+pub spec fn has_legal_handfuls(deal: Deal) -> Bool {
+  deal.handfuls.all_distinct(handful => handful.player)
+    and every handful in deal.handfuls { can_show(deal, handful) }
+}
+
+// The player is at the table and has the trumps, of which the Excuse is one. In a petite or a
+// garde, the taker counts the hand and the dog together.
+pub spec fn can_show(deal: Deal, handful: Handful) -> Bool {
+  players = deal.hands.size
+  if not 1 <= handful.player <= players { return false }
+
+  has_dog = handful.player == deal.taker and deal.contract is :petite | :garde
+  trumps =
+    trumps_in(deal.hands[handful.player - 1]) + (if has_dog { trumps_in(deal.dog) } else { 0 })
+  match handful.size {
+    :single => trumps >= (if players == 3 { 13 } else if players == 4 { 10 } else { 8 })
+    :double => trumps >= (if players == 3 { 15 } else if players == 4 { 13 } else { 10 })
+    :triple => trumps >= (if players == 3 { 18 } else if players == 4 { 15 } else { 13 })
+  }
+}
+
+spec fn trumps_in(pile: [Card]) -> Int { pile.count(card => card.suit is :trumps | :excuse) }

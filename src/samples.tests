@@ -21,5 +21,6 @@ pub fn unshuffled(players: PlayerCount) -> Deal {
     dog: copy deck[players * size..],
     discard: [],
     plays: [],
+    handfuls: [],
   }
 }

@@ -143,6 +143,7 @@ fn Draft.finish(take self) -> Deal fails Typo {
     dog,
     discard: @discard else [],
     plays: @tricks.flat_map(trick => trick.plays),
+    handfuls: [],
   }
 }
 

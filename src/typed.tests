@@ -28,6 +28,7 @@ test "each part of a deal is read, and written back" {
     dog: pile("T21"),
     discard: pile("ND"),
     plays: pile("1S 10H 2S"),
+    handfuls: [],
   }
 
   expect write_setup(deal) == sample.cut_text("trick").0
