@@ -2,7 +2,7 @@
 
 import random { Rng }
 import ./src/cards { Card, Suit }
-import ./src/deals { Contract, Deal }
+import ./src/deals { Contract, Deal, Handful, HandfulSize }
 import ./src/duties { Duty }
 
 // One turn of a game, with each card that the player held and the duty that it would have broken.
@@ -10,9 +10,34 @@ pub data Turn { player: Int, options: List<(Card, Duty?)> }
 
 pub data Game { deal: Deal, turns: List<Turn>, winners: List<Int> }
 
+// Plays a game at random, in which a player who holds a handful usually shows one.
+pub fn random_game(edit rng: Rng) -> Game {
+  var game = game_without_handfuls(edit rng)
+  for player in 1..=game.deal.hands.size {
+    held = HandfulSize.all.filter(size => holds(game.deal, Handful { player, size }))
+    if rng.choice(held) is some(size) and rng.below(4) > 0 {
+      game.deal.handfuls.push(Handful { player, size })
+    }
+  }
+
+  game
+}
+
+pub fn holds(deal: Deal, handful: Handful) -> Bool {
+  var held = copy deal.hands[handful.player - 1]
+  if handful.player == deal.taker and not deal.discard.is_empty() { held.extend(deal.dog) }
+  needed = match handful.size {
+    :single => [13, 10, 8]
+    :double => [15, 13, 10]
+    :triple => [18, 15, 13]
+  }
+
+  held.count(card => card.suit is :trumps | :excuse) >= needed[deal.hands.size - 3]
+}
+
 // Deals and plays a game at random. Some decks are barely shuffled, and some have their court
 // cards together, which brings out long suits, trumps in the discard and the rarer calls.
-pub fn random_game(edit rng: Rng) -> Game {
+pub fn game_without_handfuls(edit rng: Rng) -> Game {
   players = 3 + rng.below(3)
   dog_size = if players == 5 { 3 } else { 6 }
   size = (78 - dog_size) / players

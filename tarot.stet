@@ -71,7 +71,7 @@ export fn decode(code: [u8]) -> Replay fails BadCode {
 }
 
 // Checks a deal and returns its code, in capitals. The order of the cards in a hand, the dog or the
-// discard doesn't matter.
+// discard doesn't matter, and nor does that of the handfuls.
 export fn encode_deal(deal: Deal) -> Text fails Refusal {
   claim succeeds == is_legal(deal)
   claim if succeeds { is_code_of(result, deal.tidied()) }
@@ -148,7 +148,7 @@ spec fn is_code_of(code: [u8], deal: Deal) -> Bool {
   letters.is_code_for(code, value) and codec.spells(value, deal, 0)
 }
 
-// Decoding restores every hand, the dog, the discard and every played card.
+// Decoding restores every hand, the dog, the discard, every handful and every played card.
 pub proof fn decoding_restores_the_deal(deal: Deal) {
   claim if encode_deal(deal) returns code {
     decode(code).deal == deal.tidied() and deals.is_same_deal(decode(code).deal, deal)

@@ -2,7 +2,7 @@ import big { Nat }
 import crc
 import random
 import ./model
-import ./src/deals
+import ./src/deals { Handful, HandfulSize }
 import ./src/samples
 import ./src/subsets
 
@@ -11,7 +11,7 @@ const four: [u8] = embed "examples/four.txt"
 const five: [u8] = embed "examples/five.txt"
 const five_replay: [u8] = embed "test/golden/five.replay"
 
-// If either of the next two tests fails, codes that were shared have changed their meaning.
+// If any of the next three tests fails, codes that were shared have changed their meaning.
 // These three codes were worked out by a separate program.
 test "the sample deals keep their codes" {
   expect encode(three) == "DAHSWPOETMXTUNDVXHMMEXPBXTOVAJJOGEQLRIOLHEUTIUDHCSGTLCIPGNQCOEVB"
@@ -21,10 +21,17 @@ test "the sample deals keep their codes" {
 
 test "deals with rare calls and discards keep their codes" {
   var rng = random.new(1)
-  played = List.filled_by(2000, _ => model.random_game(edit rng).deal)
+  played = List.filled_by(2000, _ => model.game_without_handfuls(edit rng).deal)
   expect played.any(deal => deal.discard.any(card => card.is_trump()))
   expect played.any(deal => deal.called is some(card) and card.rank == cards.jack)
   expect crc.crc32(0, played.map(deal => encode_deal(deal)).join(" ")) == 3_984_106_449
+}
+
+test "deals with handfuls keep their codes" {
+  var rng = random.new(2)
+  played = List.filled_by(500, _ => model.random_game(edit rng).deal)
+  expect played.any(deal => deal.handfuls.size == 2)
+  expect crc.crc32(0, played.map(deal => encode_deal(deal)).join(" ")) == 4_058_808_174
 }
 
 test "the replay is laid out for reading" {
@@ -46,26 +53,43 @@ test "a legal deal gets a code, which gives it back" (seed: Int) {
   }
 }
 
-test "the order within a hand, the dog or the discard doesn't change the code" (seed: Int) {
+test "the order within a pile, or of the handfuls, doesn't change the code" (seed: Int) {
   var rng = random.new(seed)
   var deal = model.random_game(edit rng).deal
   code = encode_deal(deal)
   for edit hand in deal.hands { rng.shuffle(edit hand) }
   rng.shuffle(edit deal.dog)
   rng.shuffle(edit deal.discard)
+  deal.handfuls.reverse()
   expect encode_deal(deal) == code
+}
+
+test "a handful comes back if it's held, and is refused otherwise" (seed: Int) {
+  var rng = random.new(seed)
+  bare = model.game_without_handfuls(edit rng).deal
+  for player in 1..=bare.hands.size {
+    for size in HandfulSize.all {
+      handful = Handful { player, size }
+      deal = Deal { ..bare, handfuls: [handful] }
+      if model.holds(deal, handful) {
+        expect decode_deal(encode_deal(deal)) == deal.tidied()
+      } else {
+        expect refusal_of(deal) == :bad_deal(:too_few_trumps(handful))
+      }
+    }
+  }
 }
 
 test "a typed deal gets the same code" (seed: Int) {
   var rng = random.new(seed)
-  deal = model.random_game(edit rng).deal
+  deal = model.game_without_handfuls(edit rng).deal
   expect typed.read(typed.write(deal)) == deal
   expect encode(typed.write(deal)) == encode_deal(deal)
 }
 
 test "the replay says who played each card, and whether it was forced" (seed: Int) {
   var rng = random.new(seed)
-  game = model.random_game(edit rng)
+  game = model.game_without_handfuls(edit rng)
   code = encode_deal(game.deal)
   shown = decode(code)
   expect encode(shown.typed) == code
@@ -174,7 +198,8 @@ test "a card takes just the space that its legal options need" (seed: Int) {
   var rng = random.new(seed)
   game = model.random_game(edit rng)
   counts = codec.choices_of(game.deal.tidied())
-    .last_items(game.turns.size)
+    .last_items(game.turns.size + game.deal.hands.size)
+    .first_items(game.turns.size)
     .map(choice => Int(choice.count))
   expect counts == game.turns.map(turn => turn.options.count(option => option.1 is none))
 }
@@ -387,7 +412,7 @@ test "a number with more in it than a deal is refused" {
 }
 
 test "no deal needs more letters than the reader accepts" {
-  // This allows every call and discard, and every card of the hand at each turn.
+  // This allows every call, discard and handful, and every card of the hand at each turn.
   players: deals.PlayerCount = each(3, 4, 5)
   size = deals.hand_size(players)
   dog_size = deals.dog_size(players)
@@ -396,6 +421,7 @@ test "no deal needs more letters than the reader accepts" {
   for hands_left in 1..=players {
     counts.push(subsets.count(cards.deck[..hands_left * size], size))
     for held in 1..=size { counts.push(u64(held)) }
+    counts.push(4)
   }
 
   largest = number.pack(counts.map(count => number.Choice { index: count - 1, count }))

@@ -1,15 +1,16 @@
 // Turns a legal deal into the choices that made it, and a number back into a deal. The choices are,
 // in order: the count of players, the dealer, the taker, the contract, the slam, the dog, each
-// hand, the call, the discard, and each card played.
+// hand, the call, the discard, each card played, and each player's handful.
 //
 // Codes that were shared have to keep their meaning, so that order must never change, and nor may
-// the options for any choice.
+// the options for any choice. Codes were shared before handfuls were kept. So those are the highest
+// digits, and are all 0 if none was shown.
 
 part codec_proof, codec_size
 
 import big { Nat }
 import ./cards { Card, deck }
-import ./deals { Contract, Deal, PlayerCount }
+import ./deals { Contract, Deal, Handful, HandfulSize, PlayerCount }
 import ./number { Choice, combinations, take_digit }
 import ./piles { has_no_repeats, is_in_order, is_within }
 import ./play { Table }
@@ -28,12 +29,14 @@ pub fn choices_of(deal: Deal) -> List<Choice> {
   dealing = dealing_choices(deal)
   taking = taker_choices(deal)
   playing = play_choices(Table(deal), deal.plays)
-  proof plays_come_back(Table(deal), deal.plays, playing, [])
-  proof taking_comes_back(deal, taking, playing)
-  proof dealing_comes_back(deal, dealing, taking + playing)
-  proof bidding_comes_back(deal, bidding, dealing + (taking + playing))
-  proof deal_is_limited(deal, bidding, dealing, taking, playing)
-  bidding + (dealing + (taking + playing))
+  showing = handful_choices(deal.sizes_held(), deal.handfuls)
+  proof handfuls_come_back(deal.sizes_held(), deal.handfuls, showing, [])
+  proof plays_come_back(Table(deal), deal.plays, playing, showing)
+  proof taking_comes_back(deal, taking, playing + showing)
+  proof dealing_comes_back(deal, dealing, taking + (playing + showing))
+  proof bidding_comes_back(deal, bidding, dealing + (taking + (playing + showing)))
+  proof deal_is_limited(deal, bidding, dealing, taking, playing, showing)
+  bidding + (dealing + (taking + (playing + showing)))
 }
 
 // Takes a deal's choices from the number. Every number begins with those of some legal deal.
@@ -44,10 +47,11 @@ pub fn take_deal(edit rest: Nat) -> Deal {
 
   var deal = take_setup(edit rest)
   deal.plays = take_plays(edit rest, Table(deal), deals.play_count(deal.hands.size))
+  deal.handfuls = take_handfuls(edit rest, deal.sizes_held())
   deal
 }
 
-// Takes all that comes before the first card is played.
+// Takes all that the first card's options depend on.
 fn take_setup(edit rest: Nat) -> Deal {
   claim after_setup(old rest.value(), result) == rest.value()
   claim deals.has_legal_setup(result)
@@ -188,7 +192,7 @@ fn taker_choices(deal: Deal) -> List<Choice> {
   require deal.is_seated()
   proved require deals.has_legal_setup(deal) and deals.is_tidy(deal)
   claim numbers_taking(result, deal)
-  claim combinations(result) < 1 << 65
+  claim combinations(result) < 1 << 35
 
   hand = deal.hands[deal.taker - 1]
   held = deals.with_dog(hand, deal.dog)
@@ -265,6 +269,52 @@ fn take_plays(edit rest: Nat, take start: Table, count: Size) -> List<Card> {
   }
 
   plays
+}
+
+// A player's options are no handful, and then each size that they hold.
+fn handful_choices(sizes_held: [Size], handfuls: [Handful]) -> List<Choice> {
+  proved require sizes_held.size <= 5 and every held in sizes_held { held <= 3 }
+  proved require deals.are_by_player(handfuls) and are_held(handfuls, sizes_held)
+  claim numbers_handfuls(result, sizes_held, handfuls)
+  claim result.size == sizes_held.size and counts_handfuls(result)
+
+  var choices = List<Choice>(), done = 0
+  for seat, held in sizes_held {
+    invariant 0 <= done <= handfuls.size
+    invariant every later in done..handfuls.size { handfuls[later].player > seat }
+    invariant numbers_handfuls(choices, sizes_held[..seat], handfuls[..done])
+
+    if handfuls.get(done) is some(handful) and handful.player == seat + 1 {
+      choices.push(option(1 + Int(handful.size), 1 + held))
+      done += 1
+    } else {
+      choices.push(option(0, 1 + held))
+    }
+  }
+
+  choices
+}
+
+fn take_handfuls(edit rest: Nat, sizes_held: [Size]) -> List<Handful> {
+  spec taken = handfuls_in(old rest.value(), sizes_held)
+  proved require sizes_held.size <= 5 and every held in sizes_held { held <= 3 }
+  claim result == taken.handfuls and rest.value() == taken.rest
+  claim deals.are_by_player(result) and are_held(result, sizes_held)
+
+  var handfuls = List<Handful>()
+  for seat, held in sizes_held {
+    spec so_far = handfuls_in(old rest.value(), sizes_held[..seat])
+
+    invariant handfuls == so_far.handfuls and rest.value() == so_far.rest
+    invariant deals.are_by_player(handfuls) and are_held(handfuls, sizes_held[..seat])
+
+    index = take_index(edit rest, 1 + held)
+    if index > 0 {
+      handfuls.push(Handful { player: seat + 1, size: HandfulSize.all[index - 1] })
+    }
+  }
+
+  handfuls
 }
 
 fn without(pool: [Card], picked: [Card]) -> List<Card> {

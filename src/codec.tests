@@ -23,7 +23,13 @@ test "a card is numbered among those that were legal" {
 test "the last hand, and the last trick, take no space" {
   deal = first_deal()
   expect dealing_choices(deal).last()?.count == 1
-  expect choices_of(deal).last_items(3).all(choice => choice.count == 1)
+  expect play_choices(Table(deal), deal.plays).last_items(3).all(choice => choice.count == 1)
+}
+
+test "a handful is numbered among the sizes that its player holds" {
+  handfuls = [Handful { player: 2, size: :single }, Handful { player: 4, size: :triple }]
+  expect handful_choices([0, 2, 1, 3], handfuls)
+    == [option(0, 1), option(1, 3), option(0, 2), option(3, 4)]
 }
 
 test "any number gives a legal deal, which gives that number back" (seed: Int) {

@@ -12,7 +12,8 @@ pub spec fn spells(whole: Int, deal: Deal, rest: Int) -> Bool {
 
   playing = after_setup(whole, deal) else return false
   played = plays_in(playing, Table(deal), deals.play_count(deal.hands.size))
-  played.cards == deal.plays and played.rest == rest
+  shown = handfuls_in(played.rest, deal.sizes_held())
+  played.cards == deal.plays and shown.handfuls == deal.handfuls and shown.rest == rest
 }
 
 spec fn after_setup(whole: Int, deal: Deal) -> Int? {
@@ -247,6 +248,58 @@ proof fn plays_come_back(start: Table, plays: [Card], choices: [Choice], later: 
   if not plays.is_empty() {
     last = plays.size - 1
     plays_come_back(start, plays[..last], choices[..last], [choices[last]] + later)
+    number.first_comes_back(choices[last], later)
+  }
+}
+
+// The handfuls.
+
+spec data TakenHandfuls { handfuls: List<Handful>, rest: Int }
+
+spec fn are_held(handfuls: [Handful], sizes_held: [Size]) -> Bool {
+  every handful in handfuls { deals.is_held(handful, sizes_held) }
+}
+
+spec fn handfuls_for(player: Int, digit: Int) -> [Handful] {
+  if not (1 <= player <= 5 and 1 <= digit <= 3) { return [] }
+  [Handful { player, size: HandfulSize.all[digit - 1] }]
+}
+
+spec fn handfuls_in(whole: Int, sizes_held: [Size]) -> TakenHandfuls {
+  held = sizes_held.last() else return TakenHandfuls { handfuls: [], rest: whole }
+  before = handfuls_in(whole, sizes_held[..sizes_held.size - 1])
+  TakenHandfuls {
+    handfuls: before.handfuls + handfuls_for(sizes_held.size, before.rest % (1 + held)),
+    rest: before.rest / (1 + held),
+  }
+}
+
+// The handfuls that these choices give, if there's one for each player in turn.
+spec fn handfuls_by(choices: [Choice]) -> [Handful] {
+  last = choices.last() else return []
+  handfuls_by(choices[..choices.size - 1]) + handfuls_for(choices.size, last.index)
+}
+
+spec fn numbers_handfuls(choices: [Choice], sizes_held: [Size], handfuls: [Handful]) -> Bool {
+  choices.size == sizes_held.size
+    and every seat, choice in choices { choice.count == 1 + sizes_held[seat] }
+    and handfuls_by(choices) == handfuls
+}
+
+proof fn handfuls_come_back(
+  sizes_held: [Size],
+  handfuls: [Handful],
+  choices: [Choice],
+  later: [Choice],
+) {
+  require numbers_handfuls(choices, sizes_held, handfuls)
+  claim handfuls_in(number.packed(choices + later), sizes_held)
+    == TakenHandfuls { handfuls, rest: number.packed(later) }
+
+  if not choices.is_empty() {
+    last = choices.size - 1
+    earlier = choices[..last]
+    handfuls_come_back(sizes_held[..last], handfuls_by(earlier), earlier, [choices[last]] + later)
     number.first_comes_back(choices[last], later)
   }
 }

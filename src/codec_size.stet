@@ -30,6 +30,10 @@ spec fn counts_plays(choices: [Choice], left: Int, players: Int) -> Bool {
     and every at, choice in choices { choice.count <= (left - at + players - 1) / players }
 }
 
+spec fn counts_handfuls(choices: [Choice]) -> Bool {
+  every choice in choices { choice.count <= 4 }
+}
+
 proof fn hands_are_limited(choices: [Choice], pool: Int, size: Int) {
   require counts_hands(choices, pool, size)
   claim combinations(choices) == dealings(pool, size, choices.size)
@@ -48,6 +52,13 @@ proof fn plays_are_limited(choices: [Choice], players: Int) {
   if not choices.is_empty() { plays_are_limited(choices[1..], players) }
 }
 
+proof fn handfuls_are_limited(choices: [Choice]) {
+  require counts_handfuls(choices)
+  claim combinations(choices) <= 4.power(choices.size)
+
+  if not choices.is_empty() { handfuls_are_limited(choices[1..]) }
+}
+
 // The cards can be dealt and played in at most 78! ways, since each is another order of the deck.
 proof fn cards_are_limited(players: PlayerCount) {
   spec count = deals.play_count(players)
@@ -56,31 +67,37 @@ proof fn cards_are_limited(players: PlayerCount) {
     < 1 << 380
 }
 
-// The bidding takes at most 10 bits, the call and the discard 65, and the cards 380.
+// The bidding takes at most 10 bits, the call and the discard 35, the cards 380, and the handfuls
+// 10.
 proof fn deal_is_limited(
   deal: Deal,
   bidding: [Choice],
   dealing: [Choice],
   taking: [Choice],
   playing: [Choice],
+  showing: [Choice],
 ) {
   require deal.is_seated()
 
   spec players = deal.hands.size
 
-  require combinations(bidding) < 1 << 10, combinations(taking) < 1 << 65
+  require combinations(bidding) < 1 << 10, combinations(taking) < 1 << 35
   require dealing.size == players + 1,
     dealing[0].count == subsets.choose(78, deals.dog_size(players))
   require counts_hands(dealing[1..], deals.play_count(players), deals.hand_size(players))
   require playing.size == deals.play_count(players), counts_plays(playing, playing.size, players)
+  require showing.size == players, counts_handfuls(showing)
 
-  claim number.packed(bidding + (dealing + (taking + playing))) < number_limit()
+  claim number.packed(bidding + (dealing + (taking + (playing + showing)))) < number_limit()
 
   hands_are_limited(dealing[1..], deals.play_count(players), deals.hand_size(players))
   plays_are_limited(playing, players)
   cards_are_limited(players)
   prove combinations(dealing) * combinations(playing) < 1 << 380
-  number.combinations_multiply(taking, playing)
-  number.combinations_multiply(dealing, taking + playing)
-  number.combinations_multiply(bidding, dealing + (taking + playing))
+  handfuls_are_limited(showing)
+  prove combinations(showing) <= 1 << 10
+  number.combinations_multiply(playing, showing)
+  number.combinations_multiply(taking, playing + showing)
+  number.combinations_multiply(dealing, taking + (playing + showing))
+  number.combinations_multiply(bidding, dealing + (taking + (playing + showing)))
 }

@@ -174,8 +174,20 @@ table handful_trumps(players: PlayerCount) -> [Int; 3] {
   else => [8, 10, 13]
 }
 
-// Returns how many of the sizes of handful this player has the trumps for, from the single up.
-pub fn Deal.sizes_held(self, player: Int) -> Size {
+// Returns, for each player in turn, how many of the sizes of handful they have the trumps for.
+pub fn Deal.sizes_held(self) -> List<Size> {
+  require @is_seated()
+  claim result.size == @hands.size and every held in result { held <= 3 }
+  claim every handful: Handful { is_held(handful, result) == can_show(self, handful) }
+
+  List.filled_by(@hands.size, seat => @sizes_held_by(seat + 1))
+}
+
+pub spec fn is_held(handful: Handful, sizes_held: [Size]) -> Bool {
+  1 <= handful.player <= sizes_held.size and Int(handful.size) < sizes_held[handful.player - 1]
+}
+
+fn Deal.sizes_held_by(self, player: Int) -> Size {
   require @is_seated(), 1 <= player <= @hands.size
   claim result <= 3
   claim every size: HandfulSize {
@@ -334,7 +346,7 @@ fn Deal.check_handfuls(self) fails Fault {
     player = handful.player
     if not 1 <= player <= @hands.size { fail :no_player_for_handful(player) }
     if @handfuls.count(other => other.player == player) > 1 { fail :second_handful(player) }
-    if Int(handful.size) >= @sizes_held(player) { fail :too_few_trumps(handful) }
+    if Int(handful.size) >= @sizes_held_by(player) { fail :too_few_trumps(handful) }
   }
 }
 

@@ -12,7 +12,7 @@ pub data Play { player: Int, card: Card, was_forced: Bool }
 pub data Trick { plays: List<Play>, winner: Int }
 
 pub data Replay {
-  // The hands, the dog and the discard are in the deck's order.
+  // The hands, the dog and the discard are in the deck's order, and the handfuls in the players'.
   deal: Deal,
   // The player who held the called card, or none if the taker played alone.
   partner: Int?,
