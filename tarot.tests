@@ -82,14 +82,14 @@ test "a handful comes back if it's held, and is refused otherwise" (seed: Int) {
 
 test "a typed deal gets the same code" (seed: Int) {
   var rng = random.new(seed)
-  deal = model.game_without_handfuls(edit rng).deal
+  deal = model.random_game(edit rng).deal
   expect typed.read(typed.write(deal)) == deal
   expect encode(typed.write(deal)) == encode_deal(deal)
 }
 
 test "the replay says who played each card, and whether it was forced" (seed: Int) {
   var rng = random.new(seed)
-  game = model.game_without_handfuls(edit rng)
+  game = model.random_game(edit rng)
   code = encode_deal(game.deal)
   shown = decode(code)
   expect encode(shown.typed) == code
@@ -399,12 +399,46 @@ test "the size limit counts a word processor's spaces as they were given" {
   expect answer_to(padded(pasted, 65_537)) == too_long
 }
 
-fn answer_with(last_line: Str) -> Text { answer_to(concat([four, last_line])) }
+fn answer_with(last_lines: Str) -> Text { answer_to(concat([four, last_lines])) }
 
 test answer_with {
-  "handful: T1 T2" => `line 29: "handful" isn't a part of a deal`
-  "tricks won: 12" => `line 29: "tricks won" isn't a part of a deal`
-  "hand 6: 1S"     => `line 29: the next hand should be "hand 5"`
+  "handful: T1 T2"                       => `line 29: a handful is typed like "handful 3: double", and is single, double or triple`
+  "handful 3: huge"                      => `line 29: a handful is typed like "handful 3: double", and is single, double or triple`
+  "handful 3: single\nhandful 3: single" => `line 30: "handful 3" was already given`
+  "handful 5: single"                    => "there's no player 5 to show a handful"
+  "handful 5: single\nhandful 3: single" => "player 3 has too few trumps for a single handful"
+  "handfuls: 2"                          => `line 29: "handfuls" isn't a part of a deal`
+  "tricks won: 12"                       => `line 29: "tricks won" isn't a part of a deal`
+  "hand 6: 1S"                           => `line 29: the next hand should be "hand 5"`
+}
+
+test "a fault in a handful comes before an illegal card" {
+  illegal = four.replace("6S 1S", "6S T5")
+  expect answer_to(illegal) == "trick 3: player 1 played T5, but had to follow suit"
+  expect answer_to(concat([illegal, "handful 5: single\nhandful 3: single"]))
+    == "player 3 has too few trumps for a single handful"
+}
+
+// A garde sans with an announced slam, whose taker has 12 trumps and the Excuse.
+const slam_code = "JIRORNZBVVONXZVETLBRROJSHIEPUDLJMKOQISYSAJVUNZTSBJUCQWFVMIVTMTOPTFGXAMAXIH"
+
+// A petite for five, played alone. The taker has 9 trumps, and a tenth from the dog.
+const alone_code = "CDNUUGWMUEJGGHAJGUTUYDLPBZIIRMEHZAIANKAVYCGJUSXUGBZKRPXRCTREMRWIYNLDUMAK"
+
+// Returns the code or the refusal of this code's typed form, with these lines added.
+fn adding(lines: Str, code: Str) -> Text { answer_to(decode(code).typed + lines) }
+
+test "13 trumps are too few for a triple handful" {
+  expect adding("handful 1: triple", slam_code)
+    == "player 1 has too few trumps for a triple handful"
+}
+
+test "the typed form lists the handfuls by player, just before the tricks" {
+  code = adding("handful 2: single\nHandful 1: DOUBLE", alone_code)
+  (setup, tricks) = decode(alone_code).typed.cut_text("trick 1:")
+  expect decode(code).typed
+    == "{setup}handful 1: double\nhandful 2: single\ntrick 1:{tricks else ""}"
+  expect encode(decode(code).typed) == code
 }
 
 test "a number with more in it than a deal is refused" {

@@ -4,7 +4,7 @@
 part typed_form, typed_proof
 
 import ./cards { Card }
-import ./deals { Contract, Deal }
+import ./deals { Contract, Deal, Handful, HandfulSize }
 import ./spacing
 
 // Why a text couldn't be read. Lines count from 1. There's no number for one that's missing, or
@@ -32,6 +32,7 @@ type Draft {
   hands: List<List<Card>> = [],
   dog: List<Card>? = none,
   discard: List<Card>? = none,
+  handfuls: List<Handful> = [],
   tricks: List<TypedTrick> = [],
 }
 
@@ -77,8 +78,8 @@ pub fn read(text: [u8]) -> Deal fails Typo {
 
 fn Draft.add_line(edit self, line: Int, content: [u8]) fails BadLine {
   proved require not content.is_empty()
-  claim succeeds == is_readable(content, (old self).count_of(part_of(content)))
-  claim if succeeds { @adds_to(old self, part_of(content), value_of(content)) }
+  claim succeeds == is_readable(content, (old self).count_of(part_of(content)), (old self).handfuls)
+  claim if succeeds { @adds_to(old self, content) }
 
   // An unknown label is refused as such, and is never taken for a slip in some other part.
   claim if part_of(content) == :unknown and content.has(':') {
@@ -102,10 +103,20 @@ fn Draft.add_line(edit self, line: Int, content: [u8]) fails BadLine {
     } else if starts_with_word(label, "trick") {
       check_next(label, "trick", @tricks.size + 1)
       @tricks.push(TypedTrick { line, plays: read_cards(value) })
+    } else if starts_with_word(label, "handful") {
+      @add_handful(read_handful(label, value))
     } else {
       fail BadLine { reason: "{quoted(before.trim())} isn't a part of a deal" }
     }
   }
+}
+
+fn Draft.add_handful(edit self, handful: Handful) fails BadLine {
+  if @handfuls.any(earlier => earlier.player == handful.player) {
+    fail BadLine { reason: "\"handful {handful.player}\" was already given" }
+  }
+
+  @handfuls.push(handful)
 }
 
 fn Draft.finish(take self) -> Deal fails Typo {
@@ -143,7 +154,7 @@ fn Draft.finish(take self) -> Deal fails Typo {
     dog,
     discard: @discard else [],
     plays: @tricks.flat_map(trick => trick.plays),
-    handfuls: [],
+    handfuls: @handfuls,
   }
 }
 
@@ -156,7 +167,7 @@ fn set_once<T: Owned>(edit slot: T?, take value: T, label: Str) fails BadLine {
   slot = value
 }
 
-// True if the label starts with this word, and not with a longer one, as "handful" does.
+// True if the label starts with this word, and not with a longer one, as "handfuls" does.
 fn starts_with_word(label: Str, word: Str) -> Bool {
   label.starts_with(word) and not (label.get(word.size) is some(next) and next.is_letter())
 }
@@ -193,6 +204,20 @@ fn read_yes_or_no(value: [u8]) -> Bool fails BadLine {
     "yes" => true
     "no" => false
     else => fail BadLine { reason: "this should say yes or no" }
+  }
+}
+
+fn read_handful(label: Str, value: [u8]) -> Handful fails BadLine {
+  proved require label.starts_with("handful")
+  claim if succeeds { handful_in(label, value) == result } else { handful_in(label, value) is none }
+
+  if label.trim_prefix("handful").trim().to_int() is some(player)
+      and HandfulSize.from_name(normalized(value)) is some(size) {
+    return Handful { player, size }
+  }
+
+  fail BadLine {
+    reason: `a handful is typed like "handful 3: double", and is single, double or triple`,
   }
 }
 
@@ -237,6 +262,7 @@ fn write_setup(deal: Deal) -> Text {
   for at, hand in deal.hands { text.add("hand {at + 1}: {cards.listed(hand)}\n") }
   text.add("dog: {cards.listed(deal.dog)}\n")
   if not deal.discard.is_empty() { text.add("discard: {cards.listed(deal.discard)}\n") }
+  for handful in deal.handfuls { text.add("handful {handful.player}: {handful.size.name}\n") }
   text
 }
 

@@ -22,6 +22,7 @@ spec fn gives(lines: [List<u8>], deal: Deal) -> Bool {
     and deal.hands == values_for(lines, :hand).map(value => cards_in(value))
     and deal.dog == pile_for(lines, :dog)
     and deal.discard == (pile_for(lines, :discard) else [])
+    and deal.handfuls == handfuls_for(lines)
     and deal.plays == values_for(lines, :trick).flat_map(value => cards_in(value))
 }
 
@@ -38,6 +39,7 @@ type Part =
   | dog
   | discard
   | hand
+  | handful
   | trick
 
 // The text's lines, with plain spaces, and without their comments or the white space around them.
@@ -68,6 +70,7 @@ spec fn part_of(line: [u8]) -> Part {
   if label == "dog" { return :dog }
   if label == "discard" { return :discard }
   if first_letters(label) == "hand" { return :hand }
+  if first_letters(label) == "handful" { return :handful }
   if first_letters(label) == "trick" { :trick } else { :unknown }
 }
 
@@ -85,13 +88,14 @@ spec fn value_for(lines: [List<u8>], part: Part) -> [u8]? { values_for(lines, pa
 
 spec fn are_readable(lines: [List<u8>]) -> Bool {
   every at, line in lines {
-    is_readable(line, values_for(lines[..at], part_of(line)).size)
+    is_readable(line, values_for(lines[..at], part_of(line)).size, handfuls_for(lines[..at]))
   }
 }
 
-// True if this line may come after `count` others for the same part. Hands and tricks are numbered
-// in turn from 1, and any other part is given only once.
-spec fn is_readable(line: [u8], count: Int) -> Bool {
+// True if this line may come after `count` others for the same part, and after these handfuls.
+// Hands and tricks are numbered in turn from 1, and any other part is given only once, or for a
+// handful, once for each player.
+spec fn is_readable(line: [u8], count: Int, handfuls: [Handful]) -> Bool {
   value = value_of(line)
   match part_of(line) {
     :blank => true
@@ -103,6 +107,8 @@ spec fn is_readable(line: [u8], count: Int) -> Bool {
     :dog | :discard => count == 0 and has_only_cards(value)
     :hand =>
       number_in(label_of(line).strip_prefix("hand") else []) == count + 1 and has_only_cards(value)
+    :handful => handful_on(line) is some(handful)
+      and every other in handfuls { other.player != handful.player }
     :trick =>
       number_in(label_of(line).strip_prefix("trick") else []) == count + 1 and has_only_cards(value)
   }
@@ -142,6 +148,14 @@ spec fn pile_for(lines: [List<u8>], part: Part) -> List<Card>? {
   cards_in(try value_for(lines, part))
 }
 
+spec fn handfuls_for(lines: [List<u8>]) -> List<Handful> {
+  lines.filter_map(line => handful_on(line))
+}
+
+spec fn handful_on(line: [u8]) -> Handful? {
+  if part_of(line) == :handful { handful_in(label_of(line), value_of(line)) } else { none }
+}
+
 // Values.
 
 spec fn number_in(value: [u8]) -> Int? {
@@ -159,6 +173,13 @@ spec fn contract_in(value: [u8]) -> Contract? {
 
 spec fn answer_in(value: [u8]) -> Bool? {
   if wording(value) == "yes" { true } else if wording(value) == "no" { false } else { none }
+}
+
+spec fn handful_in(label: [u8], value: [u8]) -> Handful? {
+  player = try number_in(label.strip_prefix("handful") else [])
+  if wording(value) == "single" { return Handful { player, size: :single } }
+  if wording(value) == "double" { return Handful { player, size: :double } }
+  if wording(value) == "triple" { Handful { player, size: :triple } } else { none }
 }
 
 spec fn card_named(word: [u8]) -> Card? {

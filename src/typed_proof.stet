@@ -18,6 +18,7 @@ spec fn Draft.has_read(self, lines: [List<u8>]) -> Bool {
     and @dog == pile_for(lines, :dog)
     and @discard == pile_for(lines, :discard)
     and @hands == values_for(lines, :hand).map(value => cards_in(value))
+    and @handfuls == handfuls_for(lines)
     and @tricks.map(trick => trick.plays) == values_for(lines, :trick).map(value => cards_in(value))
 }
 
@@ -33,12 +34,15 @@ spec fn Draft.count_of(self, part: Part) -> Int {
     :dog => Int(@dog is not none)
     :discard => Int(@discard is not none)
     :hand => @hands.size
+    :handful => @handfuls.size
     :trick => @tricks.size
   }
 }
 
-// True if the draft is the one before, with this value added and no other part changed.
-spec fn Draft.adds_to(self, before: Draft, part: Part, value: [u8]) -> Bool {
+// True if the draft is the one before, with this line added and no other part changed.
+spec fn Draft.adds_to(self, before: Draft, line: [u8]) -> Bool {
+  part = part_of(line)
+  value = value_of(line)
   @dealer == (if part == :dealer { number_in(value) } else { before.dealer })
     and @taker == (if part == :taker { number_in(value) } else { before.taker })
     and @contract == (if part == :contract { contract_in(value) } else { before.contract })
@@ -47,6 +51,8 @@ spec fn Draft.adds_to(self, before: Draft, part: Part, value: [u8]) -> Bool {
     and (if part == :dog { @dog == cards_in(value) } else { @dog == before.dog })
     and (if part == :discard { @discard == cards_in(value) } else { @discard == before.discard })
     and @hands == (if part == :hand { before.hands + [cards_in(value)] } else { before.hands })
+    and @handfuls
+      == before.handfuls + (if handful_on(line) is some(handful) { [handful] } else { [] })
     and @tricks.map(trick => trick.plays)
       == before.tricks.map(trick => trick.plays)
         + (if part == :trick { [cards_in(value)] } else { [] })
@@ -54,13 +60,13 @@ spec fn Draft.adds_to(self, before: Draft, part: Part, value: [u8]) -> Bool {
 
 proof fn counts_agree(draft: Draft, earlier: [List<u8>], line: List<u8>) {
   require draft.has_read(earlier)
-  claim is_readable(line, draft.count_of(part_of(line)))
-    == is_readable(line, values_for(earlier, part_of(line)).size)
+  claim is_readable(line, draft.count_of(part_of(line)), draft.handfuls)
+    == is_readable(line, values_for(earlier, part_of(line)).size, handfuls_for(earlier))
 }
 
 proof fn one_more_line(before: Draft, after: Draft, earlier: [List<u8>], line: List<u8>) {
-  require before.has_read(earlier), after.adds_to(before, part_of(line), value_of(line))
-  require is_readable(line, values_for(earlier, part_of(line)).size)
+  require before.has_read(earlier), after.adds_to(before, line)
+  require is_readable(line, values_for(earlier, part_of(line)).size, handfuls_for(earlier))
   claim after.has_read(earlier + [line])
 
   prove every part: Part {

@@ -12,6 +12,7 @@ enum { LONGEST_DEAL = 65536, HUGE_TEXT = 30000000, PROMISED_MEMORY = 4 << 20, RE
 static const char *const starts[] = {"", "dog:", "contract:", "dealer:1\ntaker:1\ncontract:garde\ndog:\n"};
 static const char *const pieces[] = {
   "\n", " ", "-", ",", "#", "a", "a ", "1S ", "\xff", "\xc2\xa0", "\xe2\x80\x93", "hand%d:\n", "trick%d:1S\n",
+  "handful%d:single\n",
 };
 
 static void fill(uint8_t *text, size_t size, const char *start, const char *piece) {
