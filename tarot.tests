@@ -140,7 +140,7 @@ test "the replay's text has every pile, each card under its player, and each win
   }
 }
 
-test "the replay says who dealt, who took what, and who was the partner" (seed: Int) {
+test "the replay says who dealt, who took what, the partner and the handfuls" (seed: Int) {
   var rng = random.new(seed)
   deal = model.random_game(edit rng).deal
   shown = decode(encode_deal(deal))
@@ -155,11 +155,14 @@ test "the replay says who dealt, who took what, and who was the partner" (seed: 
   }
 
   expect shown.partner == partner
-  expect lines[1] == match (deal.called, partner) {
-    (none, _) => ""
-    (some(card), none) => "The taker called {card}, and played alone."
-    (some(card), some(player)) => "The taker called {card}, and played with player {player}."
+  call: List<Text> = match (deal.called, partner) {
+    (none, _) => []
+    (some(card), none) => ["The taker called {card}, and played alone."]
+    (some(card), some(player)) => ["The taker called {card}, and played with player {player}."]
   }
+
+  handfuls = deal.handfuls.map(each => "Player {each.player} showed a {each.size.name} handful.")
+  expect shown.text.cut_text("\n\n").0 == ([Text(lines[0])] + call + handfuls).join("\n")
 }
 
 test "a card's name is the one that's typed" {
@@ -439,6 +442,12 @@ test "the typed form lists the handfuls by player, just before the tricks" {
   expect decode(code).typed
     == "{setup}handful 1: double\nhandful 2: single\ntrick 1:{tricks else ""}"
   expect encode(decode(code).typed) == code
+}
+
+test "the replay's opening lists the handfuls by player" {
+  lines = decode(adding("handful 2: single\nHandful 1: DOUBLE", alone_code)).text.lines()
+  expect lines[2..5].join("\n")
+    == "Player 1 showed a double handful.\nPlayer 2 showed a single handful.\n"
 }
 
 test "a number with more in it than a deal is refused" {

@@ -110,6 +110,10 @@ fn opening(deal: Deal, partner: Int?) -> Text {
     text.add("The taker called {card}, and played {outcome}.\n")
   }
 
+  for handful in deal.handfuls {
+    text.add("Player {handful.player} showed a {handful.size.name} handful.\n")
+  }
+
   text
 }
 
