@@ -144,3 +144,51 @@ fn offense(hand: [Card], asked: Suit?, best: Card?, barred: Card?, card: Card) -
   higher = trumps.filter(trump => beats(trump, best))
   if not higher.is_empty() and not higher.has(card) { :overtrump } else { none }
 }
+
+// What a side has at the end. Halves are exact in a float.
+pub data Count { points: F64, oudlers: Int }
+
+fn is_with_taker(deal: Deal, player: Int) -> Bool {
+  player == deal.taker or deal.hands[player - 1].any(card => card == deal.called)
+}
+
+fn is_oudler(card: Card) -> Bool { "{card}" is "T1" | "T21" | "EX" }
+
+fn points_of(card: Card) -> F64 {
+  if is_oudler(card) { return 4.5 }
+  if card.suit == :trumps or card.rank <= 10 { 0.5 } else { F64(card.rank) - 9.5 }
+}
+
+// Gathers a side's cards as they'd be gathered at the table. A card of half a point is swapped for
+// an Excuse that stays behind.
+pub fn count(game: Game, for_taker: Bool) -> Count {
+  deal = game.deal
+  players = deal.hands.size
+  var pile = List<Card>()
+  if for_taker { pile.extend(deal.discard) }
+  if deal.contract == (if for_taker { Contract.garde_sans } else { :garde_contre }) {
+    pile.extend(deal.dog)
+  }
+
+  for at, winner in game.winners {
+    if is_with_taker(deal, winner) == for_taker {
+      pile.extend(deal.plays[at * players..(at + 1) * players])
+    }
+  }
+
+  var change = 0.0
+  if deal.plays[..deal.plays.size - players].find_where(card => card.suit == :excuse) is some(at) {
+    is_ours = is_with_taker(deal, game.turns[at].player) == for_taker
+    if is_ours and not pile.has(deal.plays[at]) {
+      pile.push(deal.plays[at])
+      change = -0.5
+    } else if not is_ours and pile.has(deal.plays[at]) {
+      pile.retain(card => card.suit != :excuse)
+      change = 0.5
+    }
+  }
+
+  var points = change
+  for card in pile { points += points_of(card) }
+  Count { points, oudlers: pile.count(card => is_oudler(card)) }
+}

@@ -450,6 +450,49 @@ test "the replay's opening lists the handfuls by player" {
     == "Player 1 showed a double handful.\nPlayer 2 showed a single handful.\n"
 }
 
+// A garde whose taker loses the Excuse in the last trick, to a defender's 1 of trumps.
+const lost_excuse_code = "BQHXVFBGICEXCWYHVEPPATCFBCRMNYYXHTMIXAGHVGAUBLLWTRIZLQABMGPOSKYONSMEND"
+
+// A garde contre whose taker wins no trick, and plays the Excuse in trick 6.
+const routed_code =
+  "LUQZTJXPWNIFKKPVERVYLRPKVBWWHRXOMGQQSEPCIKBMGVSHHELWZOAXPAWGNFSODUQVKOJGPZIXVIOXZDOY"
+
+// A petite whose taker has 14 trumps and the Excuse, and has to discard a trump.
+const long_trumps_code =
+  "BYUBZMNCNFGLABGXUMEXNZNCZCOFXEPPRUCHATDPIQTIFPPSFABAGTAZVAHQSRWWTWRYOVEAHQHM"
+
+// Returns the points and oudlers of the taker's side, whether it made the contract, and the margin.
+fn counted(code: Str) -> (Text, Int, Bool, Int) {
+  score = decode(code).score
+  ("{F64(score.taker_half_points) / 2.0}", score.oudlers, score.is_made, score.margin)
+}
+
+test counted {
+  encode(four)     => ("36", 1, false, 15)
+  encode(three)    => ("49.5", 2, true, 9)
+  encode(five)     => ("35", 0, false, 21)
+  lost_excuse_code => ("51", 1, true, 0)
+  slam_code        => ("91", 3, true, 55)
+  alone_code       => ("50.5", 1, false, 1)
+  routed_code      => ("4", 1, false, 47)
+  long_trumps_code => ("74", 2, true, 33)
+}
+
+test "the cards are counted as the model counts them" (seed: Int) {
+  var rng = random.new(seed)
+  for _ in 0..10 {
+    game = model.random_game(edit rng)
+    score = decode(encode_deal(game.deal)).score
+    taken = model.count(game, for_taker: true)
+    expect F64(score.taker_half_points) == 2.0 * taken.points and score.oudlers == taken.oudlers
+    expect F64(score.defense_half_points) == 2.0 * model.count(game, for_taker: false).points
+    expect score.taker_half_points + score.defense_half_points == 2 * 91
+    expect score.target == [56, 51, 41, 36][taken.oudlers]
+    expect score.is_made == (taken.points >= F64(score.target))
+    expect F64(score.margin) == (taken.points - F64(score.target)).abs().ceil()
+  }
+}
+
 test "a number with more in it than a deal is refused" {
   expect decode_deal(letters.write(Nat.from_u64(26).pow(95))) fails :too_long
 }

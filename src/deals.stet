@@ -167,6 +167,11 @@ pub fn discard_options(held: [Card], size: Size) -> DiscardOptions {
   DiscardOptions { plain, plain_count, trumps, trump_count: size - plain_count }
 }
 
+// Returns the cards that are never played.
+pub fn Deal.set_aside(self) -> [Card] {
+  if @contract.takes_dog { @discard } else { @dog }
+}
+
 // The trumps that a single, a double and a triple handful take.
 table handful_trumps(players: PlayerCount) -> [Int; 3] {
   3    => [13, 15, 18]

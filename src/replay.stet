@@ -3,6 +3,7 @@
 import ./cards { Card }
 import ./deals { Deal }
 import ./play { Table }
+import ./scoring { Score }
 import ./typed
 
 // One card of a trick. It was forced if no other card was legal.
@@ -21,6 +22,7 @@ pub data Replay {
   text: Text,
   // The deal as it would be typed, which encodes to the same code.
   typed: Text,
+  score: Score,
 }
 
 pub fn of(take deal: Deal) -> Replay {
@@ -34,9 +36,10 @@ pub fn of(take deal: Deal) -> Replay {
 
   partner = partner_of(deal)
   tricks = tricks_of(deal, partner)
+  score = scoring.of(deal, partner, tricks)
   text = "{opening(deal, partner)}\n{hand_lines(deal)}\n{trick_lines(tricks, deal.hands.size)}"
   as_typed = typed.write(deal)
-  Replay { deal, partner, tricks, text, typed: as_typed }
+  Replay { deal, partner, tricks, text, typed: as_typed, score }
 }
 
 fn partner_of(deal: Deal) -> Int? {
