@@ -192,3 +192,48 @@ pub fn count(game: Game, for_taker: Bool) -> Count {
   for card in pile { points += points_of(card) }
   Count { points, oudlers: pile.count(card => is_oudler(card)) }
 }
+
+// Returns what the contract, the petit au bout, the handfuls and the slam are worth to the taker.
+pub fn parts(game: Game) -> [Int; 4] {
+  deal = game.deal
+  times = [1, 2, 4, 6][Int(deal.contract)]
+  taken = count(game, for_taker: true)
+  over = taken.points - [56.0, 51.0, 41.0, 36.0][taken.oudlers]
+  sign = if over >= 0.0 { 1 } else { -1 }
+  contract = sign * (25 + (over.abs().ceil().to_int() else panic("it's small"))) * times
+
+  // A player who led the Excuse can have won the trick only with it.
+  players = deal.hands.size
+  last_lead = deal.plays.size - players
+  won = game.winners.map(winner => is_with_taker(deal, winner))
+  is_excuse_slam =
+    deal.plays[last_lead].suit == :excuse and game.turns[last_lead].player == game.winners.last()
+  end = deal.plays.last_items(if is_excuse_slam { 2 * players } else { players })
+  var petit = 0
+  if end.any(card => "{card}" == "T1") {
+    petit = if won.last() == true { 10 } else { -10 }
+  }
+
+  var slam = 0
+  if not won.has(false) { slam += 200 }
+  if not won.has(true) { slam -= 200 }
+  if deal.slam {
+    slam += if won.has(false) { -200 } else { 200 }
+  }
+
+  [contract, petit * times, sign * deal.handfuls.sum(handful => 20 + 10 * Int(handful.size)), slam]
+}
+
+// Each defender pays the value to the taker, who passes one such payment on to a partner.
+pub fn scores(game: Game) -> List<Int> {
+  deal = game.deal
+  value = parts(game).sum()
+  var totals = List.filled(deal.hands.size, 0)
+  for player in 1..=deal.hands.size {
+    paid = if is_with_taker(deal, player) { -value } else { value }
+    totals[player - 1] -= paid
+    totals[deal.taker - 1] += paid
+  }
+
+  totals
+}

@@ -4,6 +4,7 @@ import random
 import ./model
 import ./src/deals { Handful, HandfulSize }
 import ./src/samples
+import ./src/scoring
 import ./src/subsets
 
 const three: [u8] = embed "examples/three.txt"
@@ -491,6 +492,44 @@ test "the cards are counted as the model counts them" (seed: Int) {
     expect score.is_made == (taken.points >= F64(score.target))
     expect F64(score.margin) == (taken.points - F64(score.target)).abs().ceil()
   }
+}
+
+// Returns the contract, the petit au bout, the handfuls and the slam.
+fn parts_of(code: Str) -> (Int, Int, Int, Int) {
+  score = decode(code).score
+  (score.contract, score.petit_au_bout, score.handfuls, score.slam)
+}
+
+test parts_of {
+  encode(five)                             => (-46, 0, 0, -200)
+  lost_excuse_code                         => (50, -20, 0, 0)
+  slam_code                                => (320, 40, 0, 400)
+  adding("handful 1: double", slam_code)   => (320, 40, 30, 400)
+  routed_code                              => (-432, 0, 0, -200)
+  adding("handful 2: triple", routed_code) => (-432, 0, -40, -200)
+}
+
+fn expect_model_score(game: model.Game) -> scoring.Score {
+  score = decode(encode_deal(game.deal)).score
+  expect [score.contract, score.petit_au_bout, score.handfuls, score.slam] == model.parts(game)
+  expect score.value == model.parts(game).sum()
+  expect score.players == model.scores(game) and score.players.sum() == 0
+  score
+}
+
+test "a deal is scored as the model scores it" (seed: Int) {
+  var rng = random.new(seed)
+  for _ in 0..10 { _ = expect_model_score(model.random_game(edit rng)) }
+}
+
+test "deals with each kind of slam, petit au bout and handful are scored as the model says" {
+  set_time_limit(120s)
+  var rng = random.new(3)
+  scores = List.filled_by(3000, _ => expect_model_score(model.random_game(edit rng)))
+  expect Set.of(scores.map(score => score.slam)) == Set.of([-400, -200, 0, 200, 400])
+  expect Set.of(scores.map(score => score.petit_au_bout))
+    == Set.of([-60, -40, -20, -10, 0, 10, 20, 40, 60])
+  expect Set.of(scores.map(score => score.handfuls)).has_all(Set.of([-40, -30, -20, 20, 30, 40]))
 }
 
 test "a number with more in it than a deal is refused" {

@@ -5,15 +5,19 @@ part deals_proof
 import ./cards { Card, deck }
 import ./piles { are_apart, has_no_repeats, is_in_order, is_within }
 
-pub table Contract | label: Str     | takes_dog: Bool {
-  petite           | "petite"       | true
-  garde            | "garde"        | true
-  garde_sans       | "garde sans"   | false
-  garde_contre     | "garde contre" | false
+pub table Contract | label: Str     | takes_dog: Bool | multiplier: Int {
+  petite           | "petite"       | true            | 1
+  garde            | "garde"        | true            | 2
+  garde_sans       | "garde sans"   | false           | 4
+  garde_contre     | "garde contre" | false           | 6
 }
 
 // The sizes of a handful (poignée), from the smallest up.
-pub type HandfulSize = single | double | triple
+pub table HandfulSize | bonus: Int {
+  single              | 20
+  double              | 30
+  triple              | 40
+}
 
 pub data Handful { player: Int, size: HandfulSize }
 

@@ -16,9 +16,21 @@ pub data Score {
   is_made: Bool,
   // Its distance from the target, either way, rounded up to whole points.
   margin: Int,
+  // The four parts of the deal's value, as the taker's side sees them, and then their sum.
+  contract: Int,
+  petit_au_bout: Int,
+  handfuls: Int,
+  slam: Int,
+  value: Int,
+  // Each player's score, in seat order.
+  players: List<Int>,
 }
 
-type Side = takers | defenders
+// The deal's value is seen from the taker's side, so what the defenders gain counts against it.
+table Side  | sign: Int {
+  takers    | 1
+  defenders | -1
+}
 
 data Sides { taker: Int, partner: Int? }
 
@@ -27,18 +39,38 @@ fn Sides.of(self, player: Int) -> Side {
 }
 
 pub fn of(deal: Deal, partner: Int?, tricks: [Trick]) -> Score {
+  require deal.is_seated(), tricks.size >= 2
+
   sides = Sides { taker: deal.taker, partner }
   taken = takings_of(:takers, sides, deal, tricks)
   target = target_for(taken.oudlers)
+  is_made = taken.half_points >= 2 * target
+  margin = (taken.half_points - 2 * target).abs().ceil_div(2)
+
+  winners: Side = if is_made { :takers } else { :defenders }
+  contract = winners.sign * (base_points + margin) * deal.contract.multiplier
+  petit_au_bout = petit_points(sides, tricks) * deal.contract.multiplier
+  handfuls = winners.sign * deal.handfuls.sum(handful => handful.size.bonus)
+  slam = slam_points(sides, tricks, deal.slam)
+  value = contract + petit_au_bout + handfuls + slam
+
   Score {
     taker_half_points: taken.half_points,
     defense_half_points: takings_of(:defenders, sides, deal, tricks).half_points,
     oudlers: taken.oudlers,
     target,
-    is_made: taken.half_points >= 2 * target,
-    margin: (taken.half_points - 2 * target).abs().ceil_div(2),
+    is_made,
+    margin,
+    contract,
+    petit_au_bout,
+    handfuls,
+    slam,
+    value,
+    players: shares_of(value, sides, deal.hands.size),
   }
 }
+
+const base_points = 25
 
 table target_for(oudlers: Int) -> Int {
   0    => 56
@@ -91,4 +123,38 @@ fn takings_of(side: Side, sides: Sides, deal: Deal, tricks: [Trick]) -> Takings 
   }
 
   takings
+}
+
+const petit = Card { suit: :trumps, rank: 1 }
+
+// Returns the points for the petit au bout, before they're multiplied.
+fn petit_points(sides: Sides, tricks: [Trick]) -> Int {
+  require tricks.size >= 2
+
+  last = tricks[tricks.size - 1]
+  has_excuse_won =
+    last.plays.any(played => played.card.is_excuse() and played.player == last.winner)
+  is_at_the_end = has_petit(last) or (has_excuse_won and has_petit(tricks[tricks.size - 2]))
+  if is_at_the_end { 10 * sides.of(last.winner).sign } else { 0 }
+}
+
+fn has_petit(trick: Trick) -> Bool { trick.plays.any(played => played.card == petit) }
+
+fn slam_points(sides: Sides, tricks: [Trick], is_announced: Bool) -> Int {
+  if tricks.all(trick => sides.of(trick.winner) == :takers) {
+    return if is_announced { 400 } else { 200 }
+  }
+
+  missed = if is_announced { -200 } else { 0 }
+  if tricks.all(trick => sides.of(trick.winner) == :defenders) { missed - 200 } else { missed }
+}
+
+// Everyone but the taker gains or loses the value, and the taker gets the balance.
+fn shares_of(value: Int, sides: Sides, players: Size) -> List<Int> {
+  require 1 <= sides.taker <= players <= deals.max_players
+
+  var shares = List.filled_by(players, seat => sides.of(seat + 1).sign * value)
+  shares[sides.taker - 1] = 0
+  shares[sides.taker - 1] = -shares.sum()
+  shares
 }
