@@ -509,6 +509,43 @@ test parts_of {
   adding("handful 2: triple", routed_code) => (-432, 0, -40, -200)
 }
 
+fn last_line(code: Str) -> Text { decode(code).text.lines().last() else "" }
+
+test last_line {
+  encode(four)                                  => "Scores: +80 +80 -240 +80"
+  encode(three)                                 => "Scores: -136 +272 -136"
+  encode(five)                                  => "Scores: -246 +246 +246 -492 +246"
+  lost_excuse_code                              => "Scores: +90 -30 -30 -30"
+  slam_code                                     => "Scores: +2280 -760 -760 -760"
+  adding("handful 1: double", slam_code)        => "Scores: +2370 -790 -790 -790"
+  adding("handful 1: single", slam_code)        => "Scores: +2340 -780 -780 -780"
+  alone_code                                    => "Scores: -104 +26 +26 +26 +26"
+  adding("handful 2: single\nHandful 1: DOUBLE", alone_code) => "Scores: -304 +76 +76 +76 +76"
+  routed_code                                   => "Scores: +632 +632 +632 -1896"
+  adding("handful 2: triple", routed_code)      => "Scores: +672 +672 +672 -2016"
+  adding("handful 4: triple", long_trumps_code) => "Scores: -98 -98 -98 +294"
+}
+
+test "the replay shows the working, with each part on its own line" {
+  expect decode(adding("handful 1: double", slam_code)).text.cut_text("legal card\n\n").1 == """
+    The taker's side has 91 points, and the defenders have 0 points.
+    With 3 oudlers, it needed 36, so the contract is made by 55.
+
+    Contract       +320   (25 + 55) x 4
+    Petit au bout   +40
+    Handfuls        +30
+    Slam           +400
+    Value          +790
+
+    Scores: +2370 -790 -790 -790
+
+    """
+  expect decode(alone_code).text.contains("""
+    The taker's side has 50.5 points, and the defenders have 40.5 points.
+    With 1 oudler, it needed 51, so the contract is lost by 1.
+    """)
+}
+
 fn expect_model_score(game: model.Game) -> scoring.Score {
   score = decode(encode_deal(game.deal)).score
   expect [score.contract, score.petit_au_bout, score.handfuls, score.slam] == model.parts(game)

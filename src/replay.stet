@@ -1,7 +1,7 @@
 // Retells a legal deal, trick by trick.
 
 import ./cards { Card }
-import ./deals { Deal }
+import ./deals { Contract, Deal }
 import ./play { Table }
 import ./scoring { Score }
 import ./typed
@@ -37,7 +37,8 @@ pub fn of(take deal: Deal) -> Replay {
   partner = partner_of(deal)
   tricks = tricks_of(deal, partner)
   score = scoring.of(deal, partner, tricks)
-  text = "{opening(deal, partner)}\n{hand_lines(deal)}\n{trick_lines(tricks, deal.hands.size)}"
+  played = "{opening(deal, partner)}\n{hand_lines(deal)}\n{trick_lines(tricks, deal.hands.size)}"
+  text = "{played}\n{count_lines(score)}\n{value_lines(score, deal.contract)}"
   as_typed = typed.write(deal)
   Replay { deal, partner, tricks, text, typed: as_typed, score }
 }
@@ -152,6 +153,42 @@ fn cell(played: Play, trick: Trick) -> Text {
 
 fn row(cells: [Text]) -> Text {
   "{cells.map(each => each.pad_end(column_width)).join("").trim_end()}\n"
+}
+
+fn count_lines(score: Score) -> Text {
+  outcome = if score.is_made { "made" } else { "lost" }
+  """
+    The taker's side has {points(score.taker_half_points)}, and the defenders have {points(score.defense_half_points)}.
+    With {score.oudlers.with_noun("oudler", "oudlers")}, it needed {score.target}, so the contract is {outcome} by {score.margin}.
+
+    """
+}
+
+fn points(half_points: Int) -> Text {
+  if half_points % 2 == 0 {
+    (half_points / 2).with_noun("point", "points")
+  } else {
+    "{half_points / 2}.5 points"
+  }
+}
+
+fn value_lines(score: Score, contract: Contract) -> Text {
+  """
+    Contract      {amount(score.contract)}   ({scoring.base_points} + {score.margin}) x {contract.multiplier}
+    Petit au bout {amount(score.petit_au_bout)}
+    Handfuls      {amount(score.handfuls)}
+    Slam          {amount(score.slam)}
+    Value         {amount(score.value)}
+
+    Scores: {score.players.map(each => signed(each)).join(" ")}
+
+    """
+}
+
+fn amount(number: Int) -> Text { signed(number).pad_start(5) }
+
+fn signed(number: Int) -> Text {
+  if number > 0 { "+{number}" } else { "{number}" }
 }
 
 // True if the tricks have all of the deal's plays, in order, and each trick has one for each

@@ -70,7 +70,7 @@ pub fn of(deal: Deal, partner: Int?, tricks: [Trick]) -> Score {
   }
 }
 
-const base_points = 25
+pub const base_points = 25
 
 table target_for(oudlers: Int) -> Int {
   0    => 56

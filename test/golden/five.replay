@@ -27,3 +27,14 @@ Trick     Player 1  Player 2  Player 3  Player 4  Player 5  Won by
 15         NC*       NS*       JD*      >5S*       10S*     player 2
 
 > led    * the only legal card
+
+The taker's side has 35 points, and the defenders have 56 points.
+With 0 oudlers, it needed 56, so the contract is lost by 21.
+
+Contract        -46   (25 + 21) x 1
+Petit au bout     0
+Handfuls          0
+Slam           -200
+Value          -246
+
+Scores: -246 +246 +246 -492 +246
