@@ -46,8 +46,8 @@ export fn encode(text: [u8]) -> Text fails Refusal {
   encode_deal(typed.read(text) catch typo { fail :unreadable(typo) })
 }
 
-// Returns the hands and the play that a code stands for. Case, ASCII white space and hyphens don't
-// matter, and nor do the spaces and dashes that README.md lists.
+// Returns the hands and the play that a code stands for, and their score. Case, ASCII white space
+// and hyphens don't matter, and nor do the spaces and dashes that README.md lists.
 export fn decode(code: [u8]) -> Replay fails BadCode {
   claim every original: Deal {
     if is_code_of(code, original) { succeeds and result.deal == original }

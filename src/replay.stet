@@ -18,7 +18,7 @@ pub data Replay {
   // The player who held the called card, or none if the taker played alone.
   partner: Int?,
   tricks: List<Trick>,
-  // The hands and the play, laid out for a person to read.
+  // The hands, the play and the score, laid out for a person to read.
   text: Text,
   // The deal as it would be typed, which encodes to the same code.
   typed: Text,

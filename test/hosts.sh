@@ -18,6 +18,7 @@ for deal in examples/*.txt; do
   test "$(dist/dealcode typed "$code")" = "$(grep -v '^#' "$deal")"
   dist/dealcode replay "$code" | grep '^Trick  *Player 1' > /dev/null
 done
+test "$(dist/dealcode replay "$(dist/dealcode encode < examples/four.txt)" | tail -n 1)" = "Scores: +80 +80 -240 +80"
 
 # Expects dealcode, with the arguments after the first, to exit with 1 and print just that message.
 refused() {
@@ -52,6 +53,9 @@ with_tricks_to() { cat examples/four.txt; seq 19 "$1" | sed 's/.*/trick &: 1S 2S
 with_tricks_to 2700 |
   refused "trick 19: player 2 played 1S, but had to play a card from their own hand" encode
 with_tricks_to 200000 | refused "$too_long" encode
+
+with_handfuls_to() { cat examples/four.txt; seq "$1" -1 5 | sed 's/.*/handful&:single/'; }
+with_handfuls_to 3450 | refused "there's no player 5 to show a handful" encode
 
 # dealcode passes on all of a text that's at the limit, and doesn't cut a longer one down to it.
 padded_to() { { cat examples/four.txt; head -c "$1" /dev/zero | tr '\0' '#'; } | head -c "$1"; }

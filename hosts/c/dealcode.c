@@ -7,7 +7,7 @@ enum { DONE, REFUSED, TROUBLE };
 
 static const char usage[] =
   "usage: dealcode encode < DEAL   prints the code of a typed deal\n"
-  "       dealcode replay CODE     prints the hands and the play\n"
+  "       dealcode replay CODE     prints the hands, the play and the score\n"
   "       dealcode typed CODE      prints the deal as it would be typed\n";
 
 // The library's texts have a size, and no zero byte at the end.

@@ -27,6 +27,52 @@ static void test_replay(const tarot_Replay *replay) {
   EXPECT(replay->tricks.size == 18 && won_by_taker == 7);
 }
 
+static void test_score(const tarot_Score *score) {
+  EXPECT(score->taker_half_points == 72 && score->defense_half_points == 110);
+  EXPECT(score->oudlers == 1 && score->target == 51 && !score->is_made && score->margin == 15);
+  EXPECT(score->contract == -80 && score->petit_au_bout == 0 && score->handfuls == 0 && score->slam == 0);
+  EXPECT(score->value == -80 && score->players.size == 4);
+  EXPECT(memcmp(score->players.data, (int64_t[]){80, 80, -240, 80}, sizeof(int64_t[4])) == 0);
+}
+
+// Expects the deal to be refused with these handfuls, for this reason.
+static void refuse_handfuls(tarot_Deal deal, tarot_Handful *handfuls, size_t count, const char *reason) {
+  deal.handfuls = (tarot_HandfulList){handfuls, count, 0};
+  tarot_TextOrRefusal code = tarot_encode_deal(&deal);
+  EXPECT(code.kind == tarot_TextOrRefusal_failed && was(tarot_refusal_message(&code.failed), reason));
+  tarot_drop_Refusal(&code.failed);
+}
+
+static void test_handfuls(void) {
+  tarot_ReplayOrBadCode bare =
+    tarot_decode(bytes("CDNUUGWMUEJGGHAJGUTUYDLPBZIIRMEHZAIANKAVYCGJUSXUGBZKRPXRCTREMRWIYNLDUMAK"));
+  EXPECT(bare.kind == tarot_ReplayOrBadCode_ok && bare.ok.deal.handfuls.size == 0);
+
+  tarot_Deal deal = bare.ok.deal;
+  deal.handfuls = (tarot_HandfulList){(tarot_Handful[]){{2, tarot_HandfulSize_single}, {1, tarot_HandfulSize_double}}, 2, 0};
+  tarot_TextOrRefusal code = tarot_encode_deal(&deal);
+  EXPECT(code.kind == tarot_TextOrRefusal_ok);
+
+  tarot_ReplayOrBadCode back = tarot_decode((tarot_Bytes){(const uint8_t *)code.ok.data, code.ok.size});
+  EXPECT(back.kind == tarot_ReplayOrBadCode_ok && back.ok.deal.handfuls.size == 2);
+  const tarot_Handful *shown = back.ok.deal.handfuls.data;
+  EXPECT(shown[0].player == 1 && shown[0].size == tarot_HandfulSize_double);
+  EXPECT(shown[1].player == 2 && shown[1].size == tarot_HandfulSize_single);
+  EXPECT(back.ok.score.handfuls == -50 && back.ok.score.players.data[0] == -304);
+  tarot_drop_Replay(&back.ok);
+  tarot_drop_Text(&code.ok);
+
+  // There's no limit on a list that C fills in.
+  enum { HUGE_LIST = 1000000 };
+  static tarot_Handful many[HUGE_LIST];
+  for (int i = 0; i < HUGE_LIST; i++) many[i].player = HUGE_LIST - i;
+  refuse_handfuls(deal, many, HUGE_LIST, "player 3 has too few trumps for a single handful");
+  refuse_handfuls(deal, many, HUGE_LIST - 5, "there's no player 6 to show a handful");
+  for (int i = 0; i < HUGE_LIST; i++) many[i].player = 2;
+  refuse_handfuls(deal, many, HUGE_LIST, "player 2 has more than one handful");
+  tarot_drop_Replay(&bare.ok);
+}
+
 // Encodes the deal with one play replaced, from an array of our own.
 static tarot_TextOrRefusal encode_with(tarot_Deal deal, size_t at, tarot_Card card) {
   tarot_Card plays[72];
@@ -98,8 +144,10 @@ int main(int argc, char **argv) {
   tarot_ReplayOrBadCode replay = tarot_decode(bytes(argv[1]));
   EXPECT(replay.kind == tarot_ReplayOrBadCode_ok);
   test_replay(&replay.ok);
+  test_score(&replay.ok.score);
   test_plays(&replay.ok.deal, argv[1]);
   test_memory_limit(replay.ok.typed, argv[1]);
   tarot_drop_Replay(&replay.ok);
+  test_handfuls();
   test_bad_input();
 }
