@@ -26,6 +26,11 @@ spec fn after_setup(whole: Int, deal: Deal) -> Int? {
 
 pub proof fn spells_one_deal(whole: Int, a: Deal, a_rest: Int, b: Deal, b_rest: Int) {
   claim if spells(whole, a, a_rest) and spells(whole, b, b_rest) { a == b and a_rest == b_rest }
+
+  if spells(whole, a, a_rest) and spells(whole, b, b_rest) {
+    prove a.hands == b.hands and a.dog == b.dog and a.taker == b.taker and a.contract == b.contract
+    prove a.sizes_held() == b.sizes_held()
+  }
 }
 
 spec data Taken { cards: List<Card>, rest: Int }

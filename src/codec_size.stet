@@ -96,8 +96,12 @@ proof fn deal_is_limited(
   prove combinations(dealing) * combinations(playing) < 1 << 380
   handfuls_are_limited(showing)
   prove combinations(showing) <= 1 << 10
+  prove combinations(dealing) * combinations(playing) * combinations(showing) < 1 << 390
+  prove combinations(dealing) * combinations(playing) * combinations(showing) * combinations(taking)
+    < 1 << 425
   number.combinations_multiply(playing, showing)
   number.combinations_multiply(taking, playing + showing)
   number.combinations_multiply(dealing, taking + (playing + showing))
+  prove combinations(dealing + (taking + (playing + showing))) < 1 << 425
   number.combinations_multiply(bidding, dealing + (taking + (playing + showing)))
 }

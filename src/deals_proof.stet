@@ -42,6 +42,25 @@ pub proof fn order_keeps_setup_legal(a: Deal, b: Deal) {
   piles.reordered(a.hands[seat], b.hands[seat])
   piles.reordered(a.dog, b.dog)
   prove piles.have_same_cards(a.hands[seat] + a.dog, b.hands[seat] + b.dog)
+  order_keeps_handfuls_legal(a, b)
+}
+
+proof fn order_keeps_handfuls_legal(a: Deal, b: Deal) {
+  require is_same_deal(a, b), has_legal_handfuls(a)
+  claim has_legal_handfuls(b)
+
+  prove every seat in 0..a.hands.size { trumps_in(a.hands[seat]) == trumps_in(b.hands[seat]) } by {
+    order_keeps_trumps(a.hands[seat], b.hands[seat])
+  }
+
+  order_keeps_trumps(a.dog, b.dog)
+  prove every handful: Handful { can_show(a, handful) == can_show(b, handful) }
+  prove every handful in b.handfuls { a.handfuls.has(handful) }
+}
+
+proof fn order_keeps_trumps(a: [Card], b: [Card]) {
+  require is_permutation(a, b)
+  claim trumps_in(a) == trumps_in(b)
 }
 
 proof fn order_keeps_dealing_fair(a: [List<Card>], a_dog: [Card], b: [List<Card>], b_dog: [Card]) {

@@ -221,3 +221,23 @@ pub proof fn small_piles_are_few(pool: Int, size: Int) {
 
   more_cards_more_ways(pool, max_pool, size)
 }
+
+pub proof fn whole_pool_is_one_way(pool: Int) {
+  require pool >= 0
+  claim choose(pool, pool) == 1
+
+  if pool > 0 {
+    whole_pool_is_one_way(pool - 1)
+    too_many_is_no_way(pool - 1, pool)
+  }
+}
+
+proof fn too_many_is_no_way(pool: Int, size: Int) {
+  require 0 <= pool < size
+  claim choose(pool, size) == 0
+
+  if pool > 0 {
+    too_many_is_no_way(pool - 1, size - 1)
+    too_many_is_no_way(pool - 1, size)
+  }
+}
