@@ -11,6 +11,7 @@ import ./src/letters { BadCode }
 import ./src/number
 import ./src/play { IllegalPlay, Table }
 import ./src/replay { Replay }
+import ./src/scoring
 import ./src/spacing
 import ./src/typed { Typo }
 
@@ -63,9 +64,12 @@ export fn decode(code: [u8]) -> Replay fails BadCode {
   claim if succeeds { is_legal(result.deal) }
   claim if succeeds { replay.retells(result.tricks, result.deal) }
 
-  // The club scores a deal by these two.
+  // The score rests on the partner and the winners.
   claim if succeeds { replay.names_the_partner(result.partner, result.deal) }
   claim if succeeds { replay.names_the_winners(result.tricks, result.deal) }
+  claim if succeeds {
+    scoring.is_score_of(result.score, result.tricks, result.deal)
+  }
 
   replay.of(decode_deal(code))
 }

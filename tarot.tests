@@ -4,7 +4,6 @@ import random
 import ./model
 import ./src/deals { Handful, HandfulSize }
 import ./src/samples
-import ./src/scoring
 import ./src/subsets
 
 const three: [u8] = embed "examples/three.txt"

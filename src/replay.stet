@@ -27,12 +27,11 @@ pub data Replay {
 
 pub fn of(take deal: Deal) -> Replay {
   require deal.is_seated()
-  proved require deal.is_complete()
+  proved require deal.is_complete() and deals.has_legal_setup(deal)
   claim result.deal == old deal
   claim retells(result.tricks, old deal)
-  claim if deals.has_legal_setup(old deal) {
-    names_the_partner(result.partner, old deal) and names_the_winners(result.tricks, old deal)
-  }
+  claim names_the_partner(result.partner, old deal) and names_the_winners(result.tricks, old deal)
+  claim scoring.is_score_of(result.score, result.tricks, old deal)
 
   partner = partner_of(deal)
   tricks = tricks_of(deal, partner)
@@ -253,6 +252,6 @@ spec fn best_player(deal: Deal, trick: Int) -> Int? {
   play.table_after(Table(deal), deal.plays[..played]).seat() + 1
 }
 
-spec fn are_allies(a: Int, b: Int, deal: Deal) -> Bool {
+pub spec fn are_allies(a: Int, b: Int, deal: Deal) -> Bool {
   (a == deal.taker or was_called(a, deal)) == (b == deal.taker or was_called(b, deal))
 }

@@ -1,8 +1,10 @@
 // Scores a deal that has been played out.
 
+part scoring_rules
+
 import ./cards { Card }
 import ./deals { Deal }
-import ./replay { Trick }
+import ./replay { Play, Trick }
 
 // The taker's side includes any partner.
 pub data Score {
@@ -40,6 +42,9 @@ fn Sides.of(self, player: Int) -> Side {
 
 pub fn of(deal: Deal, partner: Int?, tricks: [Trick]) -> Score {
   require deal.is_seated(), tricks.size >= 2
+  proved require deal.is_complete() and replay.retells(tricks, deal)
+  proved require replay.names_the_partner(partner, deal)
+  claim is_score_of(result, tricks, deal)
 
   sides = Sides { taker: deal.taker, partner }
   taken = takings_of(:takers, sides, deal, tricks)
@@ -81,34 +86,46 @@ table target_for(oudlers: Int) -> Int {
 
 data Takings { half_points: Int = 0, oudlers: Int = 0 }
 
-fn Takings.add(edit self, card: Card) {
-  @half_points += half_points_of(card)
-  if card.is_oudler() { @oudlers += 1 }
-}
-
-fn half_points_of(card: Card) -> Int {
-  if card.is_oudler() { return 9 }
-  if card.is_trump() { return 1 }
-
-  match card.rank {
-    cards.king => 9
-    cards.queen => 7
-    cards.knight => 5
-    cards.jack => 3
-    else => 1
-  }
-}
-
 fn takings_of(side: Side, sides: Sides, deal: Deal, tricks: [Trick]) -> Takings {
+  proved require are_sides_of(sides, deal) and deal.is_complete() and replay.retells(tricks, deal)
+  claim result.half_points == half_points_for(side == :takers, tricks, deal)
+  claim result.oudlers == oudlers_for(side == :takers, tricks, deal)
+  claim result.could_be_from(6 + 5 * 24)
+
+  spec for_taker = side == :takers
   var takings = Takings {}
   if (side == :defenders) == (deal.contract == :garde_contre) {
-    for card in deal.set_aside() { takings.add(card) }
+    pile = deal.set_aside()
+    for at, card in pile {
+      invariant takings.could_be_from(at)
+      invariant takings.half_points == pile[..at].sum(each => worth(each))
+      invariant takings.oudlers == pile[..at].count(each => is_bout(each))
+
+      takings.add(card)
+    }
   }
 
+  spec aside = takings
   for at, trick in tricks {
+    invariant takings.could_be_from(6 + 5 * at)
+    invariant takings.half_points == aside.half_points + half_points_by(at, for_taker, tricks, deal)
+    invariant takings.oudlers == aside.oudlers + oudlers_by(at, for_taker, tricks, deal)
+
+    spec before = takings
+    is_last = at == tricks.size - 1
     has_won = sides.of(trick.winner) == side
-    for played in trick.plays {
-      if played.card.is_excuse() and at < tricks.size - 1 {
+    for done, played in trick.plays {
+      invariant takings.could_be_from(6 + 5 * at + done)
+      invariant takings.half_points
+        == before.half_points + trick.plays[..done].sum(
+          each => half_points_from(each, trick.winner, is_last, for_taker, deal)
+        )
+      invariant takings.oudlers
+        == before.oudlers + trick.plays[..done].count(
+          each => brings_a_bout(each, trick.winner, is_last, for_taker, deal)
+        )
+
+      if played.card.is_excuse() and not is_last {
         // Its player's side keeps it, and gives half a point to the winner's, which may be itself.
         if sides.of(played.player) == side {
           takings.add(played.card)
@@ -125,11 +142,36 @@ fn takings_of(side: Side, sides: Sides, deal: Deal, tricks: [Trick]) -> Takings 
   takings
 }
 
+fn Takings.add(edit self, card: Card) {
+  proved require @could_be_from(6 + 5 * 24)
+
+  @half_points += half_points_of(card)
+  if card.is_oudler() { @oudlers += 1 }
+}
+
+fn half_points_of(card: Card) -> Int {
+  claim result == worth(card)
+
+  if card.is_oudler() { return 9 }
+  if card.is_trump() { return 1 }
+
+  match card.rank {
+    cards.king => 9
+    cards.queen => 7
+    cards.knight => 5
+    cards.jack => 3
+    else => 1
+  }
+}
+
 const petit = Card { suit: :trumps, rank: 1 }
 
 // Returns the points for the petit au bout, before they're multiplied.
 fn petit_points(sides: Sides, tricks: [Trick]) -> Int {
   require tricks.size >= 2
+  claim every deal: Deal {
+    if are_sides_of(sides, deal) { result == petit_bonus(tricks, deal) }
+  }
 
   last = tricks[tricks.size - 1]
   has_excuse_won =
@@ -141,6 +183,12 @@ fn petit_points(sides: Sides, tricks: [Trick]) -> Int {
 fn has_petit(trick: Trick) -> Bool { trick.plays.any(played => played.card == petit) }
 
 fn slam_points(sides: Sides, tricks: [Trick], is_announced: Bool) -> Int {
+  claim every deal: Deal {
+    if are_sides_of(sides, deal) and deal.slam == is_announced {
+      result == slam_bonus(tricks, deal)
+    }
+  }
+
   if tricks.all(trick => sides.of(trick.winner) == :takers) {
     return if is_announced { 400 } else { 200 }
   }
@@ -152,6 +200,7 @@ fn slam_points(sides: Sides, tricks: [Trick], is_announced: Bool) -> Int {
 // Everyone but the taker gains or loses the value, and the taker gets the balance.
 fn shares_of(value: Int, sides: Sides, players: Size) -> List<Int> {
   require 1 <= sides.taker <= players <= deals.max_players
+  proved require value.abs() < 1 << 60
 
   var shares = List.filled_by(players, seat => sides.of(seat + 1).sign * value)
   shares[sides.taker - 1] = 0
