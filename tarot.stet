@@ -60,7 +60,7 @@ export fn decode(code: [u8]) -> Replay fails BadCode {
 
   claim if fails :not_a_letter(position) { letters.is_first_stray(code, position) }
 
-  // Not even a made-up code shows an illegal deal.
+  // Not even a made-up code shows an illegal deal, or a handful that couldn't be held.
   claim if succeeds { is_legal(result.deal) }
   claim if succeeds { replay.retells(result.tricks, result.deal) }
 
@@ -71,7 +71,16 @@ export fn decode(code: [u8]) -> Replay fails BadCode {
     scoring.is_score_of(result.score, result.tricks, result.deal)
   }
 
-  replay.of(decode_deal(code))
+  // No card point is lost or made up, neither side owes any, and the club's results stay balanced.
+  claim if succeeds {
+    result.score.taker_half_points + result.score.defense_half_points == 2 * 91
+      and 0 <= result.score.taker_half_points <= 2 * 91
+      and result.score.players.sum() == 0
+  }
+
+  shown = replay.of(decode_deal(code))
+  proof scoring.points_total_91(shown.score, shown.tricks, shown.deal)
+  shown
 }
 
 // Checks a deal and returns its code, in capitals. The order of the cards in a hand, the dog or the

@@ -88,3 +88,14 @@ pub proof fn taken_out(pool: [Card], pile: [Card]) {
   left = pool.filter(card => not pile.has(card))
   same_size(left + pile, pool)
 }
+
+// Any 78 different cards are the deck in some order.
+pub proof fn is_the_deck(pile: [Card]) {
+  require has_no_repeats(pile), pile.size == 78
+  claim is_permutation(pile, cards.deck)
+
+  cards.deck_has_each_card_once()
+  fits_in(pile, cards.deck)
+  prove has_no_repeats(cards.deck)
+  prove every card: Card { pile.count_of(card) == 1 and cards.deck.count_of(card) == 1 }
+}

@@ -137,3 +137,31 @@ pub proof fn legal_play_stays_even(start: Table, left: Int, plays: [Card]) {
     stays_even(table_after(start, earlier), left - earlier.size, last)
   }
 }
+
+// No card is played twice, and none that was set aside is played at all.
+pub proof fn each_card_is_played_once(start: Table, deal: Deal, plays: [Card]) {
+  require deals.has_legal_setup(deal), opens(start, deal), are_legal(start, plays)
+  claim has_no_repeats(plays) and piles.are_apart(plays, deal.set_aside())
+  claim table_after(start, plays).hands.size == deal.hands.size
+  claim every seat, hand in table_after(start, plays).hands {
+    every card in hand { starts_with(deal, seat, card) and not plays.has(card) }
+  }
+
+  if plays.last() is some(last) {
+    earlier = plays[..plays.size - 1]
+    legal_so_far(start, plays, plays.size - 1)
+    each_card_is_played_once(start, deal, earlier)
+    table = table_after(start, earlier)
+    prove duty_broken_at(start, plays, plays.size - 1) is none
+    prove table.hands[table.seat()].has(last)
+    starts_in_one_place(deal, table.seat(), last)
+    piles.repeats_in_two(earlier, [last])
+    prove plays == earlier + [last]
+  }
+}
+
+proof fn starts_in_one_place(deal: Deal, seat: Int, card: Card) {
+  require deals.has_legal_setup(deal), 0 <= seat < deal.hands.size, starts_with(deal, seat, card)
+  claim not deal.set_aside().has(card)
+  claim every other in 0..deal.hands.size { other == seat or not starts_with(deal, other, card) }
+}

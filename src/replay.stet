@@ -32,6 +32,7 @@ pub fn of(take deal: Deal) -> Replay {
   claim retells(result.tricks, old deal)
   claim names_the_partner(result.partner, old deal) and names_the_winners(result.tricks, old deal)
   claim scoring.is_score_of(result.score, result.tricks, old deal)
+  claim result.score.taker_half_points >= 0 and result.score.defense_half_points >= 0
 
   partner = partner_of(deal)
   tricks = tricks_of(deal, partner)

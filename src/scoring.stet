@@ -1,9 +1,11 @@
 // Scores a deal that has been played out.
 
-part scoring_rules
+part scoring_rules, scoring_proof
 
 import ./cards { Card }
 import ./deals { Deal }
+import ./piles
+import ./play
 import ./replay { Play, Trick }
 
 // The taker's side includes any partner.
@@ -45,6 +47,7 @@ pub fn of(deal: Deal, partner: Int?, tricks: [Trick]) -> Score {
   proved require deal.is_complete() and replay.retells(tricks, deal)
   proved require replay.names_the_partner(partner, deal)
   claim is_score_of(result, tricks, deal)
+  claim result.taker_half_points >= 0 and result.defense_half_points >= 0
 
   sides = Sides { taker: deal.taker, partner }
   taken = takings_of(:takers, sides, deal, tricks)
