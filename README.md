@@ -4,8 +4,8 @@ A library for C programs that packs a whole French tarot deal, with its play, in
     CHLSNCJSTJNJXFEXHWEOFROMNWYPPTXMFLXBDFPKRTXZKXLFUYHLCYCGBIUSJEZISEO
 
 It reads a typed deal for three, four or five players, checks it, and numbers each card among those
-that were legal, so a forced card takes no space. Decoding gives back the hands and a replay.
-Members and scores are left to the caller.
+that were legal, so a forced card takes no space. Decoding gives back the hands, a replay and the
+deal's score. Members and their running results are left to the caller.
 
 ## Try it
 Build the library, and the small caller in hosts/c/dealcode.c:
@@ -25,6 +25,19 @@ Trick     Player 1  Player 2  Player 3  Player 4  Won by
 3          1S        KS        3S       >6S       player 2
 4          T3       >T10       T13       T14*     player 4
 ```
+It ends with the score, and how that was worked out.
+```text
+The taker's side has 36 points, and the defenders have 55 points.
+With 1 oudler, it needed 51, so the contract is lost by 15.
+
+Contract        -80   (25 + 15) x 2
+Petit au bout     0
+Handfuls          0
+Slam              0
+Value           -80
+
+Scores: +80 +80 -240 +80
+```
 The last command is refused, with `trick 3: player 1 played T5, but had to follow suit`.
 
 ## Typing a deal
@@ -40,6 +53,7 @@ examples/ has a deal for each size of table. Players are numbered from 1, in the
 | `hand 1: 1S 3H …` | A line for each player in turn, with the cards as dealt, in any order. |
 | `dog: 7S 10S …` | The dog (chien). |
 | `discard: 9S 5H …` | The taker's discard (écart), only in a petite or a garde. |
+| `handful 3: double` | A line, anywhere, for each player who showed a handful (poignée): `single`, `double` or `triple`. |
 | `trick 1: T6 T8 T9 T15` | A line for each trick in turn, in the order played, from the lead on. Only the last may be short. |
 
 A card is `1` to `10`, `J`, `N` (knight), `Q` or `K`, and then `S`, `H`, `D` or `C`. The trumps are
@@ -61,6 +75,30 @@ whatever it holds. That's the only case in which a legal deal is refused.
 - With five players, the taker calls a king. One who holds all four may call a queen, and so on down.
   The first lead is in the called suit only if it's the called card.
 - The Excuse wins a trick only if it's led to the last one, by a side that has won all the others.
+- A single, double or triple handful takes 13, 15 or 18 trumps with three players, 10, 13 or 15 with
+  four, and 8, 10 or 13 with five. The Excuse counts as one. In a petite or a garde, the taker counts
+  the hand and the dog together, before discarding.
+
+## The score
+An oudler or a king is worth 4.5 points, a queen 3.5, a knight 2.5, a jack 1.5, and any other card 0.5.
+- The taker's side, with any partner, has its tricks and the discard. The dog is theirs in a garde
+  sans, and the defenders' in a garde contre.
+- The Excuse stays with its player's side, which gives half a point to the other side if they won that
+  trick, even if it never wins one. In the last trick, it goes to that trick's winner instead.
+- With 0, 1, 2 or 3 oudlers, the taker's side makes the contract by reaching 56, 51, 41 or 36. The
+  margin is the distance from that figure, either way, rounded up.
+
+The deal's value, seen from the taker's side, is the sum of four parts. The multiplier is 1, 2, 4 or 6,
+from petite to garde contre.
+
+| Part | What it's worth |
+|-|-|
+| The contract | 25 plus the margin, multiplied, and negative if it's lost. |
+| Petit au bout | 10, multiplied, to the side that wins the last trick, if the 1 of trumps is in it. When the Excuse wins that trick, the trick before counts too. |
+| The handfuls | 20, 30 or 40 for each, to the taker's side if the contract is made and otherwise to the defenders, whoever showed it. |
+| The slam | 400 if the taker's side wins every trick as announced, 200 if unannounced, and -200 if announced and missed. Defenders who win every trick take another 200. |
+
+Each defender scores minus the value, a partner scores the value, and the taker gets the balance.
 
 ## Calling it from C
 dist/c/tarot.h describes each struct, and hosts/c/ shows every call in use.
@@ -68,10 +106,13 @@ dist/c/tarot.h describes each struct, and hosts/c/ shows every call in use.
 | Call | What it returns |
 |-|-|
 | `tarot_encode(bytes)` | The code of a typed deal, or a `tarot_Refusal`. For an illegal play, that has the `trick`, `player`, `card` and `duty`. |
-| `tarot_encode_deal(&deal)` | The same, for a `tarot_Deal` that you've filled in. |
-| `tarot_decode(bytes)` | A `tarot_Replay` or a `tarot_BadCode`. A replay has the `deal`, the taker's `partner`, the `tricks` with their winners, a `text` to read, and the deal as `typed`. |
+| `tarot_encode_deal(&deal)` | The same, for a `tarot_Deal` that you've filled in. Its `handfuls` may be in any order, and are all zeros if there are none. |
+| `tarot_decode(bytes)` | A `tarot_Replay` or a `tarot_BadCode`. A replay has the `deal`, the taker's `partner`, the `tricks` with their winners, the `score`, a `text` to read, and the deal as `typed`. |
 | `tarot_refusal_message(&refusal)`, `tarot_bad_code_message(&problem)` | The reason, in words. |
 | `tarot_card_name(&card)` | A name such as `KS`. |
+
+A `tarot_Score` has each step of the working, and each player's score, as whole numbers. So its card
+points are doubled, and a `taker_half_points` of 99 is 49.5 points.
 
 Texts have a size and no zero byte. Free results with `tarot_drop_Text`, `tarot_drop_Replay` and
 `tarot_drop_Refusal`. If you call from a thread of your own, give it 2 MB of stack. The limit on a
@@ -91,21 +132,26 @@ tarot_free_heap(&heap);
 ## What's in a code
 Each choice is one digit of a large number, in a base that's the count of its legal options. From the
 lowest digit up, they're the count of players, the dealer, the taker, the contract, the slam, the dog,
-each hand, the call, the discard, and each card played. A set of cards is one choice among all such
-sets. The number is multiplied by the prime 17,573, has 1 added, and is written in base 26. That
-costs three letters, and lets only about one garbled code in 17,573 pass for a deal.
+each hand, the call, the discard, each card played, and each player's handful. A set of cards is one
+choice among all such sets. A player's options for a handful are none, and then each size that they
+hold, so a deal without any has the code that it had before handfuls were kept.
+
+The number is multiplied by the prime 17,573, has 1 added, and is written in base 26. That costs
+three letters, and lets only about one garbled code in 17,573 pass for a deal.
 
 ## What's proved, and what's tested
-The rules of the game and the typed form are each written a second time for the proofs, apart from
-the code. They're at the ends of src/deals.stet, src/duties.stet, src/play.stet, src/replay.stet,
-src/cards.stet and src/spacing.stet, and in src/typed_form.stet. A proof shows that the code agrees
-with them, and not that they're the rules that your table plays.
+The rules of the game, the score and the typed form are each written a second time for the proofs,
+apart from the code. They're at the ends of src/deals.stet, src/duties.stet, src/play.stet,
+src/replay.stet, src/cards.stet and src/spacing.stet, and in src/scoring_rules.stet and
+src/typed_form.stet. A proof shows that the code agrees with them, and not that they're the rules that
+your table plays.
 
 These are proved, for every input:
-- **A deal comes back.** Its code is never refused, and gives the same seats, contract, slam, call and
-  plays, and the same cards in each hand, the dog and the discard. Only their order in a pile changes.
+- **A deal comes back.** Its code is never refused, and gives the same seats, contract, slam, call,
+  handfuls and plays, and the same cards in each hand, the dog and the discard. Only the order of the
+  handfuls, and of the cards in a pile, changes.
 - **A deal gets a code if it's legal and played out, and only then.** That covers the seats, the cards
-  dealt, the call, the discard and the duties at each turn.
+  dealt, the call, the discard, the handfuls and the duties at each turn.
 - **After a legal setup, the first card that breaks a duty is refused** with its trick, player and duty.
   The proof covers who leads first and what the taker holds after the discard. Each card leaves its
   player's hand, the turn passes in order, and the best card's player leads next.
@@ -120,10 +166,12 @@ These are proved, for every input:
   the size limit gets the same code, or is still refused. With one of its spaces or dashes, a code
   shows the same deal, or is still refused. Each counts as one character when a refusal says which
   character of a code isn't a letter.
-- **Any code that's accepted shows a legal deal,** and the replay's `tricks` have each card, who played
-  it and whether it was forced.
+- **Any code that's accepted shows a legal deal,** with no handful that couldn't be held. The replay's
+  `tricks` have each card, who played it and whether it was forced.
 - **A replay has the right `partner`, and the right `winner` for each trick,** even when the Excuse
   ends a slam.
+- **Every number in a replay's `score` follows the rules above.**
+- **The sides' points total 91, and the players' scores total zero.** Neither side's points are negative.
 - **No call panics or runs forever.**
 
 The proofs stop here:
@@ -133,10 +181,12 @@ The proofs stop here:
 - The compiler, the claims of its standard library and the C that it generates are trusted.
 
 The rest is only tested, much of it against a plain model that plays random games:
-- Which fault is named for an illegal setup or an unreadable text, the trick at which a play stopped
-  early, and the wording of messages. That includes getting the same refusal with either spacing.
-- A replay's `text` and its `typed` form, and the name that `tarot_card_name` gives.
-- That old codes keep their meaning. The codes of 2,003 deals are pinned.
+- Which fault is named for an illegal setup or handful or an unreadable text, the trick at which a play
+  stopped early, and the wording of messages. That includes getting the same refusal with either spacing.
+- A replay's `text`, with the score as it's printed there, its `typed` form, and the name that
+  `tarot_card_name` gives.
+- That old codes keep their meaning, and a deal without handfuls keeps its code. The codes of 2,003
+  such deals are pinned, and those of 500 more that may have handfuls.
 - That 4 MB of memory is enough for any typed deal or code, and 1 KB to refuse a text that's too long.
 - That 2 MB of stack is enough. test/hosts.sh compares that figure with the compiler's, and calls the
   library from threads of that size. It also runs the other tests in C.
