@@ -206,8 +206,6 @@ fn taker_choices(deal: Deal) -> List<Choice> {
 
   // A taker who discards a trump has no choice of plain cards.
   proof subsets.whole_pool_is_one_way(options.plain.size)
-  prove subsets.choose(options.plain.size, options.plain_count) == 1
-    or subsets.choose(options.trumps.size, options.trump_count) == 1
   [
     one_of(deals.possible_calls(deal.hands.size, hand), deal.called),
     // A tidied discard has its trumps last.

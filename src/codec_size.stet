@@ -102,6 +102,5 @@ proof fn deal_is_limited(
   number.combinations_multiply(playing, showing)
   number.combinations_multiply(taking, playing + showing)
   number.combinations_multiply(dealing, taking + (playing + showing))
-  prove combinations(dealing + (taking + (playing + showing))) < 1 << 425
   number.combinations_multiply(bidding, dealing + (taking + (playing + showing)))
 }

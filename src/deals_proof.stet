@@ -52,10 +52,6 @@ proof fn order_keeps_handfuls_legal(a: Deal, b: Deal) {
   prove every seat in 0..a.hands.size { trumps_in(a.hands[seat]) == trumps_in(b.hands[seat]) } by {
     order_keeps_trumps(a.hands[seat], b.hands[seat])
   }
-
-  order_keeps_trumps(a.dog, b.dog)
-  prove every handful: Handful { can_show(a, handful) == can_show(b, handful) }
-  prove every handful in b.handfuls { a.handfuls.has(handful) }
 }
 
 proof fn order_keeps_trumps(a: [Card], b: [Card]) {

@@ -96,6 +96,5 @@ pub proof fn is_the_deck(pile: [Card]) {
 
   cards.deck_has_each_card_once()
   fits_in(pile, cards.deck)
-  prove has_no_repeats(cards.deck)
   prove every card: Card { pile.count_of(card) == 1 and cards.deck.count_of(card) == 1 }
 }

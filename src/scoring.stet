@@ -100,7 +100,6 @@ fn takings_of(side: Side, sides: Sides, deal: Deal, tricks: [Trick]) -> Takings 
   if (side == :defenders) == (deal.contract == :garde_contre) {
     pile = deal.set_aside()
     for at, card in pile {
-      invariant takings.could_be_from(at)
       invariant takings.half_points == pile[..at].sum(each => worth(each))
       invariant takings.oudlers == pile[..at].count(each => is_bout(each))
 
@@ -110,6 +109,7 @@ fn takings_of(side: Side, sides: Sides, deal: Deal, tricks: [Trick]) -> Takings 
 
   spec aside = takings
   for at, trick in tricks {
+    // The side has its unplayed cards, and its share of each trick so far.
     invariant takings.could_be_from(6 + 5 * at)
     invariant takings.half_points == aside.half_points + half_points_by(at, for_taker, tricks, deal)
     invariant takings.oudlers == aside.oudlers + oudlers_by(at, for_taker, tricks, deal)

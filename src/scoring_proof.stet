@@ -14,10 +14,10 @@ pub proof fn points_total_91(score: Score, tricks: [Trick], deal: Deal) {
   piles.repeats_in_two(deal.set_aside(), deal.plays)
   piles.is_the_deck(deal.set_aside() + deal.plays)
   permutation_sum(deal.set_aside() + deal.plays, cards.deck, card => worth(card))
-  deck_is_worth_91()
-}
 
-proof fn deck_is_worth_91() { claim cards.deck.sum(card => worth(card)) == 2 * 91 }
+  // So the two sides have the whole deck between them.
+  prove cards.deck.sum(card => worth(card)) == 2 * 91
+}
 
 // Between them, the two sides have just what the cards of the first `count` tricks are worth.
 proof fn tricks_are_shared(count: Int, tricks: [Trick], deal: Deal) {
@@ -31,7 +31,6 @@ proof fn tricks_are_shared(count: Int, tricks: [Trick], deal: Deal) {
     first = (count - 1) * deal.hands.size
     played = deal.plays[first..first + deal.hands.size]
     trick_is_shared(trick.plays, played, trick.winner, count == tricks.size, deal)
-    prove deal.plays[..count * deal.hands.size] == deal.plays[..first] + played
   }
 }
 
