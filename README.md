@@ -106,7 +106,7 @@ dist/c/tarot.h describes each struct, and hosts/c/ shows every call in use.
 | Call | What it returns |
 |-|-|
 | `tarot_encode(bytes)` | The code of a typed deal, or a `tarot_Refusal`. For an illegal play, that has the `trick`, `player`, `card` and `duty`. |
-| `tarot_encode_deal(&deal)` | The same, for a `tarot_Deal` that you've filled in. Its `handfuls` may be in any order, and are all zeros if there are none. |
+| `tarot_encode_deal(&deal)` | The same, for a `tarot_Deal` that you've filled in. Its list of `handfuls` may be in any order, or empty. |
 | `tarot_decode(bytes)` | A `tarot_Replay` or a `tarot_BadCode`. A replay has the `deal`, the taker's `partner`, the `tricks` with their winners, the `score`, a `text` to read, and the deal as `typed`. |
 | `tarot_refusal_message(&refusal)`, `tarot_bad_code_message(&problem)` | The reason, in words. |
 | `tarot_card_name(&card)` | A name such as `KS`. |

@@ -97,7 +97,8 @@ fn takings_of(side: Side, sides: Sides, deal: Deal, tricks: [Trick]) -> Takings 
 
   spec for_taker = side == :takers
   var takings = Takings {}
-  if (side == :defenders) == (deal.contract == :garde_contre) {
+  keeper: Side = if deal.contract == :garde_contre { :defenders } else { :takers }
+  if side == keeper {
     pile = deal.set_aside()
     for at, card in pile {
       invariant takings.half_points == pile[..at].sum(each => worth(each))
