@@ -2,7 +2,7 @@
 
 ## Open questions
 **Should a D copied as an O be forgiven even if the code could be another deal's, with two neighbors
-swapped?** The ticket asks for every such slip to be put right, but for about 1 in 100 that breaks
+swapped?** The ticket asks for every such slip to be put right, but for about 1 in 750 that breaks
 rule 5. So those are still refused. For example, the first two of these are the codes of different
 deals. The third is the first with an O for letter 62, and also the second with letters 7 and 8 swapped.
 

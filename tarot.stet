@@ -12,6 +12,7 @@ import ./src/number
 import ./src/play { IllegalPlay, Table }
 import ./src/replay { Replay }
 import ./src/scoring
+import ./src/slips
 import ./src/spacing
 import ./src/typed { Typo }
 
@@ -48,7 +49,8 @@ export fn encode(text: [u8]) -> Text fails Refusal {
 }
 
 // Returns the hands and the play that a code stands for, and their score. Case, ASCII white space
-// and hyphens don't matter, and nor do the spaces and dashes that README.md lists.
+// and hyphens don't matter, and nor do the spaces and dashes that README.md lists. One D for an O,
+// or O for a D, is put right unless the code could be another deal's, and the replay says so.
 export fn decode(code: [u8]) -> Replay fails BadCode {
   claim every original: Deal {
     if is_code_of(code, original) { succeeds and result.deal == original }
@@ -78,9 +80,49 @@ export fn decode(code: [u8]) -> Replay fails BadCode {
       and result.score.players.sum() == 0
   }
 
+  replay_of(code) catch :mistyped {
+    mended = mend(letters.only_letters(code)) else fail :mistyped
+    var shown = replay_of(mended.code)
+    shown.report_change(mended.at + 1, mended.code[mended.at])
+    shown
+  }
+}
+
+fn replay_of(code: [u8]) -> Replay fails BadCode {
   shown = replay.of(decode_deal(code))
   proof scoring.points_total_91(shown.score, shown.tricks, shown.deal)
   shown
+}
+
+// A deal's code, and the position of the letter that was changed to get it.
+data Mended { code: List<u8>, at: Size }
+
+// Returns the deal's code that these capitals are, but for one D copied as an O or the reverse.
+fn mend(given: [u8]) -> Mended? {
+  for at in 0..given.size {
+    code = slips.with_look_alike(given, at) else continue
+    if not is_a_code(code) { continue }
+
+    // The check can't always tell this slip from a swap in another deal's code, and a swap must
+    // never show the wrong deal.
+    return if could_be_swapped(given) { none } else { Mended { code, at } }
+  }
+
+  none
+}
+
+// True if swapping two neighbors makes these capitals a deal's code.
+fn could_be_swapped(given: [u8]) -> Bool {
+  for at in 0..given.size - 1 {
+    if is_a_code(slips.with_swap(given, at)) { return true }
+  }
+
+  false
+}
+
+fn is_a_code(code: [u8]) -> Bool {
+  _ = decode_deal(code) catch _ { return false }
+  true
 }
 
 // Checks a deal and returns its code, in capitals. The order of the cards in a hand, the dog or the

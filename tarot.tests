@@ -269,10 +269,126 @@ test "a code that's copied out shows its deal, unless it has a typo" (seed: Int)
   for at in 1..code.size {
     var wrong = copy code, swapped = copy code
     wrong[at] = 'A' + (code[at] - 'A' + 1 + u8(rng.below(25))) % 26
-    expect decode(copied_out(wrong, edit rng)) fails :mistyped
+    if (code[at], wrong[at]) is ('D', 'O') | ('O', 'D') and not is_a_swapped_code(wrong) {
+      expect decode(copied_out(wrong, edit rng)) == forgiven(code, at + 1, Char(code[at]))
+    } else {
+      expect decode(copied_out(wrong, edit rng)) fails :mistyped
+    }
+
     swapped.swap(at - 1, at)
     if swapped != code { expect decode(copied_out(swapped, edit rng)) fails :mistyped }
   }
+}
+
+// Returns the right code's replay, as it should be if the letter with this number was put right.
+fn forgiven(right: [u8], number: Int, letter: Char) -> Replay {
+  shown = replay.of(decode_deal(right))
+  line = "Letter {number} of the code was read as {letter}."
+  Replay { ..shown, text: "{line}\n{shown.text}", changed_letter: number }
+}
+
+// True if these capitals are some deal's code with two neighbors swapped.
+fn is_a_swapped_code(given: [u8]) -> Bool {
+  for at in 1..given.size {
+    other = concat([given[..at - 1], [given[at], given[at - 1]], given[at + 1..]])
+    _ = decode_deal(other) catch _ { continue }
+    return true
+  }
+
+  false
+}
+
+test "a right code has no letter changed, and no added line" {
+  shown = decode("CHLSNCJSTJNJXFEXHWEOFROMNWYPPTXMFLXBDFPKRTXZKXLFUYHLCYCGBIUSJEZISEO")
+  expect shown.changed_letter is none
+  expect shown.text.starts_with("Player 1 dealt. Player 3 took a garde.\n")
+}
+
+test "an O that was copied as a D is put right" {
+  shown = decode("CHLSNCJSTJNJXFEXHWEDFROMNWYPPTXMFLXBDFPKRTXZKXLFUYHLCYCGBIUSJEZISEO")
+  expect shown.text == "Letter 20 of the code was read as O.\n{decode(encode(four)).text}"
+  expect shown.changed_letter == 20 and encode(shown.typed) == encode(four)
+  expect shown == forgiven(encode(four), 20, 'O')
+  expect decode("CHLSNCJSTJNJXFEXHWEOFROMNWYPPTXMFLXBDFPKRTXZKXLFUYHLCYCGBIUSJEZISED")
+    == forgiven(encode(four), 67, 'O')
+}
+
+test "a D that was copied as an O is put right, and an A at the start counts as a letter" {
+  given = "OAHSWPOETMXTUNDVXHMMEXPBXTOVAJJOGEQLRIOLHEUTIUDHCSGTLCIPGNQCOEVB"
+  expect decode(given) == forgiven(encode(three), 1, 'D')
+  expect decode("AA{given}") == forgiven(encode(three), 3, 'D')
+  expect decode("A".repeat(36) + given) == forgiven(encode(three), 37, 'D')
+  expect decode("A".repeat(37) + given) fails :too_long
+}
+
+test "the changed letter is named as a capital, and its number skips spaces and dashes" {
+  given = "ltuskrtwgg-xfyzkwahmi-iakzhsupku-epcwcnqkjo-rkzpjaottn-yokcfijywg-lbgzfqgrs"
+  expect decode(given.replace("-", each("-", " \r\n", "\u{a0}", "\u{2013}")))
+    == forgiven(encode(five), 52, 'D')
+}
+
+test "a code with handfuls is put right" {
+  shown = decode("BVXXCJQBWFBMDSFNFQDWORYMFXKZHXEOZFRACCVUCCKDJPGNWUNTDPHDFJHKGGCLWMWRISMAK")
+  expect shown == forgiven(adding("handful 1: double\nhandful 2: single", alone_code), 13, 'O')
+  expect shown.text.lines()[1] == "Player 2 dealt. Player 1 took a petite."
+  expect shown.text.ends_with("Scores: -304 +76 +76 +76 +76\n")
+}
+
+test "two such slips, another wrong letter or a zero is still refused" {
+  two_slips = "CHLSNCJSTJNJXFEXHWEDFRDMNWYPPTXMFLXBDFPKRTXZKXLFUYHLCYCGBIUSJEZISEO"
+  with_q = "CHLSNCJSTJNJXFEXHWEQFROMNWYPPTXMFLXBDFPKRTXZKXLFUYHLCYCGBIUSJEZISEO"
+  with_zero = "CHLSNCJSTJNJXFEXHWE0FROMNWYPPTXMFLXBDFPKRTXZKXLFUYHLCYCGBIUSJEZISEO"
+  expect decode(each(two_slips, with_q, "", " - ", "D", "O")) fails :mistyped
+  expect decode(with_zero) fails :not_a_letter(20)
+}
+
+test "a change that passes the check, but gives no deal, leaves the refusal as it was" {
+  rest =
+    "FPWACNYUFGUSEACBMJQXJXWPWHGPGTYWPGMNUSLHWQYVORHYZXSTIGXKSAVGNQPOPKFLIHPSWKXWURJFVCSYVTMGCOLBKU"
+  expect decode("D{rest}") fails :too_long
+  expect decode("O{rest}") fails :mistyped
+}
+
+test "a slip is refused if it could be a swap in another deal's code" {
+  with_d = decode("YYDGWDEWSYBNMSHWQNFFRAWIUCHPEJEIOUESLEJLBPSFSLSDTSCIVUEVXOKAEDNP")
+  with_we = decode("YYDGWDWESYBNMSHWQNFFRAWIUCHPEJEIOUESLEJLBPSFSLSDTSCIVUEVXOKAEONP")
+  expect with_d.changed_letter is none and with_we.changed_letter is none
+  expect with_d.deal != with_we.deal
+  expect decode("YYDGWDEWSYBNMSHWQNFFRAWIUCHPEJEIOUESLEJLBPSFSLSDTSCIVUEVXOKAEONP") fails :mistyped
+}
+
+test "that goes for another deal's code that starts with an A" {
+  with_o = decode("SANDTLOQVQPOCVOIYLKIEHJHZFGOSAJGHDAEEKVPMGOTKGOBIKURGRVONTSGWBU")
+  with_as = decode("ASNDTLOQVQPOCVOIYLKIEHJHZFGOSAJGHDAEEKVPMGOTKGOBIKURGRVDNTSGWBU")
+  expect with_o.changed_letter is none and with_as.changed_letter is none
+  expect decode("SANDTLOQVQPOCVOIYLKIEHJHZFGOSAJGHDAEEKVPMGOTKGOBIKURGRVDNTSGWBU") fails :mistyped
+}
+
+test "a slip is put right if a swap would pass the check, but give no deal" {
+  expect decode("VMCTHHNTXJNFZSJYYHVOWVDHEPCJPLFLXVRLEGXEGLUKLIAVQKVKSZZPHICJWFJD") fails :too_long
+  expect decode("VMCTHNHTXJNFZSJYYHVOWVDHEPCJPLFLXVRLEGXEGLUKLIAVQKVKSZZPHICJWFJD")
+    == forgiven("VMCTHNHTXJNFZSJYYHVOWVDHEPCJPLFLXVRLEGXEGLUKLIAVQKVKSZZPHICJWFJO", 64, 'O')
+}
+
+test "each D or O of a code is put right, unless the slip could be a swap" {
+  var rng = random.new(4), slipped = 0, refused = 0
+  for _ in 0..400 {
+    zeros = "A".repeat(rng.below(3))
+    code = concat([zeros, encode_deal(model.random_game(edit rng).deal)])
+    for at, letter in code {
+      if letter is not 'D' | 'O' { continue }
+      given = concat([code[..at], if letter == 'D' { "O" } else { "D" }, code[at + 1..]])
+      slipped += 1
+      if is_a_swapped_code(given) {
+        expect decode(copied_out(given, edit rng)) fails :mistyped
+        refused += 1
+      } else {
+        expect decode(copied_out(given, edit rng)) == forgiven(code, at + 1, Char(letter))
+      }
+    }
+  }
+
+  expect (slipped, refused) == (2252, 2)
 }
 
 test "refusals are put into words" {

@@ -84,6 +84,13 @@ pub fn read(code: [u8]) -> Nat fails BadCode {
   value
 }
 
+// Returns just the code's letters, as capitals.
+pub fn only_letters(code: [u8]) -> List<u8> {
+  claim result == bare(code)
+
+  code.filter(byte => byte.is_letter()).upper_ascii()
+}
+
 // The code's letters in capitals, without anything that's between them.
 pub spec fn bare(code: [u8]) -> [u8] {
   claim every letter in result { 'A' <= letter <= 'Z' }

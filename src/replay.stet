@@ -23,6 +23,9 @@ pub data Replay {
   // The deal as it would be typed, which encodes to the same code.
   typed: Text,
   score: Score,
+  // The number of the code's letter that was read as a D for an O, or as an O for a D, or none if
+  // no letter was changed. It counts from 1, and skips spaces and dashes.
+  changed_letter: Int?,
 }
 
 pub fn of(take deal: Deal) -> Replay {
@@ -40,7 +43,13 @@ pub fn of(take deal: Deal) -> Replay {
   played = "{opening(deal, partner)}\n{hand_lines(deal)}\n{trick_lines(tricks, deal.hands.size)}"
   text = "{played}\n{count_lines(score)}\n{value_lines(score, deal.contract)}"
   as_typed = typed.write(deal)
-  Replay { deal, partner, tricks, text, typed: as_typed, score }
+  Replay { deal, partner, tricks, text, typed: as_typed, score, changed_letter: none }
+}
+
+// Records that the code's letter with this number was read as `letter`, and says so in the text.
+pub fn Replay.report_change(edit self, number: Int, letter: u8) {
+  @changed_letter = number
+  @text = "Letter {number} of the code was read as {Char(letter)}.\n{@text}"
 }
 
 fn partner_of(deal: Deal) -> Int? {
