@@ -20,6 +20,12 @@ for deal in examples/*.txt; do
 done
 test "$(dist/dealcode replay "$(dist/dealcode encode < examples/four.txt)" | tail -n 1)" = "Scores: +80 +80 -240 +80"
 
+# A D for an O adds a line to the replay, and none to the typed form.
+code=$(dist/dealcode encode < examples/four.txt)
+slip=$(echo "$code" | sed 's/O/D/')
+test "$(dist/dealcode replay "$slip")" = "$(echo 'Letter 20 of the code was read as O.'; dist/dealcode replay "$code")"
+test "$(dist/dealcode typed "$slip" | dist/dealcode encode)" = "$code"
+
 # Expects dealcode, with the arguments after the first, to exit with 1 and print just that message.
 refused() {
   expected=$1

@@ -39,8 +39,21 @@ static bool decodes_within(tarot_Bytes code, size_t limit) {
   return status == tarot_RETURNED;
 }
 
+// Expects a code of any size to be read in that memory, when a D or an O in it has to be tried.
+static bool mends_within(uint8_t *text, size_t size, const char *code) {
+  fill(text, size, code, " ");
+  return decodes_within((tarot_Bytes){text, size}, PROMISED_MEMORY);
+}
+
 int main(void) {
   static uint8_t text[HUGE_TEXT];
+  if (!mends_within(text, sizeof text, "OAHSWPOETMXTUNDVXHMMEXPBXTOVAJJOGEQLRIOLHEUTIUDHCSGTLCIPGNQCOEVB") ||
+      !mends_within(text, sizeof text, "DODODODODODODODODODODODODODODODODODODODODODODODODO"
+                                       "DODODODODODODODODODODODODODODODODODODODODODODODODO")) {
+    fputs("trying a D for an O takes too much memory\n", stderr);
+    return 1;
+  }
+
   static const size_t sizes[] = {LONGEST_DEAL - 1, LONGEST_DEAL, LONGEST_DEAL + 1, HUGE_TEXT};
   for (size_t start = 0; start < COUNT(starts); start++) {
     for (size_t piece = 0; piece < COUNT(pieces); piece++) {

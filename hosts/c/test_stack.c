@@ -39,6 +39,14 @@ static void decode_largest_number(void) {
   EXPECT(replay.kind == tarot_ReplayOrBadCode_failed && replay.failed.kind == tarot_BadCode_too_long);
 }
 
+// This is the three-player example's code, with an O for its first letter.
+static void decode_slip(void) {
+  static const char code[] = "OAHSWPOETMXTUNDVXHMMEXPBXTOVAJJOGEQLRIOLHEUTIUDHCSGTLCIPGNQCOEVB";
+  tarot_ReplayOrBadCode replay = tarot_decode((tarot_Bytes){(const uint8_t *)code, sizeof code - 1});
+  EXPECT(replay.kind == tarot_ReplayOrBadCode_ok && replay.ok.changed_letter.is_some);
+  tarot_drop_Replay(&replay.ok);
+}
+
 // A pile is sorted before its size is checked, so a caller can cause a sort of any length.
 static void encode_huge_pile(void) {
   tarot_Card *dog = malloc(HUGE_PILE * sizeof *dog);
@@ -54,6 +62,7 @@ static void encode_huge_pile(void) {
 static void *make_calls(void *codes) {
   for (char **code = codes; *code; code++) round_trip(*code);
   decode_largest_number();
+  decode_slip();
   encode_huge_pile();
   return NULL;
 }

@@ -35,6 +35,20 @@ static void test_score(const tarot_Score *score) {
   EXPECT(memcmp(score->players.data, (int64_t[]){80, 80, -240, 80}, sizeof(int64_t[4])) == 0);
 }
 
+// A scoring program corrects the code that it keeps by encoding the replay's deal.
+static void test_changed_letter(const char *right_code) {
+  tarot_ReplayOrBadCode replay =
+    tarot_decode(bytes("CHLSNCJSTJNJXFEXHWEDFROMNWYPPTXMFLXBDFPKRTXZKXLFUYHLCYCGBIUSJEZISEO"));
+  EXPECT(replay.kind == tarot_ReplayOrBadCode_ok);
+  EXPECT(replay.ok.changed_letter.is_some && replay.ok.changed_letter.value == 20);
+  test_replay(&replay.ok);
+  test_score(&replay.ok.score);
+
+  tarot_TextOrRefusal code = tarot_encode_deal(&replay.ok.deal);
+  EXPECT(code.kind == tarot_TextOrRefusal_ok && was(code.ok, right_code));
+  tarot_drop_Replay(&replay.ok);
+}
+
 // Expects the deal to be refused with these handfuls, for this reason.
 static void refuse_handfuls(tarot_Deal deal, tarot_Handful *handfuls, size_t count, const char *reason) {
   deal.handfuls = (tarot_HandfulList){handfuls, count, 0};
@@ -142,9 +156,10 @@ static void test_bad_input(void) {
 int main(int argc, char **argv) {
   EXPECT(argc == 2);
   tarot_ReplayOrBadCode replay = tarot_decode(bytes(argv[1]));
-  EXPECT(replay.kind == tarot_ReplayOrBadCode_ok);
+  EXPECT(replay.kind == tarot_ReplayOrBadCode_ok && !replay.ok.changed_letter.is_some);
   test_replay(&replay.ok);
   test_score(&replay.ok.score);
+  test_changed_letter(argv[1]);
   test_plays(&replay.ok.deal, argv[1]);
   test_memory_limit(replay.ok.typed, argv[1]);
   tarot_drop_Replay(&replay.ok);
