@@ -53,11 +53,32 @@ export fn encode(text: [u8]) -> Text fails Refusal {
 // or O for a D, is put right unless the code could be another deal's, and the replay says so.
 export fn decode(code: [u8]) -> Replay fails BadCode {
   claim every original: Deal {
-    if is_code_of(code, original) { succeeds and result.deal == original }
+    if is_code_of(code, original) {
+      succeeds and result.deal == original and result.changed_letter is none
+    }
   }
 
+  claim every original: Deal, at: Size {
+    if is_slip_for(code, at, original) and not is_a_swapped_code(letters.bare(code)) {
+      succeeds and result.deal == original and result.changed_letter == at + 1
+    }
+  }
+
+  // No letter is changed but the one that the replay names.
   claim if succeeds {
-    letters.passes_the_check(code) and is_code_of(code, result.deal)
+    if result.changed_letter is some(number) {
+      is_slip_for(code, number - 1, result.deal) and not is_a_swapped_code(letters.bare(code))
+    } else {
+      letters.passes_the_check(code) and is_code_of(code, result.deal)
+    }
+  }
+
+  // Nothing is added to the replay of a right code.
+  claim if succeeds and result.changed_letter is none { result == replay_of(code) }
+
+  // A change that gives no deal leaves the refusal as it was.
+  claim if letters.is_readable(code) and not letters.passes_the_check(code) {
+    succeeds or fails :mistyped
   }
 
   claim if fails :not_a_letter(position) { letters.is_first_stray(code, position) }
@@ -80,9 +101,22 @@ export fn decode(code: [u8]) -> Replay fails BadCode {
       and result.score.players.sum() == 0
   }
 
+  prove every original: Deal, at: Size {
+    if is_slip_for(code, at, original) { not letters.passes_the_check(code) }
+  } by {
+    letters.capitals_are_bare(slips.reread(letters.bare(code), at))
+    letters.typo_fails_the_check(code, slips.reread(letters.bare(code), at), at)
+  }
+
   replay_of(code) catch :mistyped {
     mended = mend(letters.only_letters(code)) else fail :mistyped
     var shown = replay_of(mended.code)
+    prove every original: Deal, at: Size {
+      if is_slip_for(code, at, original) { at == mended.at and original == shown.deal }
+    } by {
+      only_one_slip(code, at, original, mended.at, shown.deal)
+    }
+
     shown.report_change(mended.at + 1, mended.code[mended.at])
     shown
   }
@@ -99,6 +133,17 @@ data Mended { code: List<u8>, at: Size }
 
 // Returns the deal's code that these capitals are, but for one D copied as an O or the reverse.
 fn mend(given: [u8]) -> Mended? {
+  claim (result is not none)
+    == (not is_a_swapped_code(given) and any at in 0..given.size {
+      slips.has_d_or_o(given, at) and has_a_deal(slips.reread(given, at))
+    })
+
+  claim if result is some(mended) {
+    slips.has_d_or_o(given, mended.at)
+      and mended.code == slips.reread(given, mended.at)
+      and has_a_deal(mended.code)
+  }
+
   for at in 0..given.size {
     code = slips.with_look_alike(given, at) else continue
     if not is_a_code(code) { continue }
@@ -113,6 +158,8 @@ fn mend(given: [u8]) -> Mended? {
 
 // True if swapping two neighbors makes these capitals a deal's code.
 fn could_be_swapped(given: [u8]) -> Bool {
+  claim result == is_a_swapped_code(given)
+
   for at in 0..given.size - 1 {
     if is_a_code(slips.with_swap(given, at)) { return true }
   }
@@ -121,6 +168,8 @@ fn could_be_swapped(given: [u8]) -> Bool {
 }
 
 fn is_a_code(code: [u8]) -> Bool {
+  claim result == has_a_deal(code)
+
   _ = decode_deal(code) catch _ { return false }
   true
 }
@@ -167,6 +216,7 @@ fn decode_deal(code: [u8]) -> Deal fails BadCode {
 
   claim if succeeds { letters.passes_the_check(code) and is_code_of(code, result) }
   claim if succeeds { is_legal(result) }
+  claim (fails :mistyped) == (letters.is_readable(code) and not letters.passes_the_check(code))
   claim if fails :not_a_letter(position) { letters.is_first_stray(code, position) }
 
   var rest = letters.read(code)
@@ -203,6 +253,40 @@ spec fn is_code_of(code: [u8], deal: Deal) -> Bool {
   letters.is_code_for(code, value) and codec.spells(value, deal, 0)
 }
 
+spec fn has_a_deal(code: [u8]) -> Bool {
+  any deal: Deal { is_code_of(code, deal) }
+}
+
+// True if this would be the deal's code, but for a D for an O or the reverse. `at` counts only
+// letters, from 0.
+spec fn is_slip_for(code: [u8], at: Int, deal: Deal) -> Bool {
+  letters.is_readable(code)
+    and slips.has_d_or_o(letters.bare(code), at)
+    and is_code_of(slips.reread(letters.bare(code), at), deal)
+}
+
+// True if these capitals are some deal's code with two neighbors swapped.
+spec fn is_a_swapped_code(given: [u8]) -> Bool {
+  any at in 0..given.size - 1 { has_a_deal(slips.swapped(given, at)) }
+}
+
+proof fn only_one_slip(code: [u8], at: Int, deal: Deal, other_at: Int, other: Deal) {
+  require is_slip_for(code, at, deal), is_slip_for(code, other_at, other)
+  claim at == other_at and deal == other
+
+  given = letters.bare(code)
+  letters.capitals_are_bare(slips.reread(given, at))
+  letters.capitals_are_bare(slips.reread(given, other_at))
+  slips.wrong_letter_is_no_slip(given, at, slips.reread(given, other_at), other_at)
+  codec.spells_one_deal(
+    letters.base_26(slips.reread(given, at)) / letters.check_prime,
+    deal,
+    0,
+    other,
+    0,
+  )
+}
+
 // Decoding restores every hand, the dog, the discard, every handful and every played card.
 pub proof fn decoding_restores_the_deal(deal: Deal) {
   claim if encode_deal(deal) returns code {
@@ -217,10 +301,22 @@ pub proof fn decoding_restores_what_was_typed(text: [u8]) {
   }
 }
 
+// If a letter was changed, the text begins by naming it. All the rest is the right code's replay.
+pub proof fn a_change_is_reported(code: [u8], right: [u8], at: Size) {
+  require slips.has_d_or_o(letters.bare(code), at), right == slips.reread(letters.bare(code), at)
+  claim if decode(code) returns shown and shown.changed_letter == at + 1 {
+    plain = decode(right)
+    shown.text == "Letter {at + 1} of the code was read as {Char(right[at])}.\n{plain.text}"
+      and shown == Replay { ..plain, text: shown.text, changed_letter: at + 1 }
+  }
+}
+
 // The code may be copied out in any case, and with any white space and hyphens.
 pub proof fn a_copy_shows_the_same_deal(code: [u8], copied: [u8]) {
   require letters.is_copy_of(copied, code)
-  claim if decode(code) returns shown { decode(copied).deal == shown.deal }
+  claim if decode(code) returns shown {
+    decode(copied).deal == shown.deal and decode(copied).changed_letter == shown.changed_letter
+  }
 }
 
 // A word processor's space may stand for a plain one anywhere in a text that's within the limit.
@@ -240,7 +336,9 @@ pub proof fn spaces_do_not_change_a_code(code: [u8], pasted: [u8], at: Size, fan
   require at < code.size, spacing.counts_as(fancy, code[at], is_code: true)
   require pasted == code[..at] + fancy + code[at + 1..]
   claim (decode(pasted) succeeds) == (decode(code) succeeds)
-  claim if decode(code) returns shown { decode(pasted).deal == shown.deal }
+  claim if decode(code) returns shown {
+    decode(pasted).deal == shown.deal and decode(pasted).changed_letter == shown.changed_letter
+  }
 
   prove code == code[..at] + [code[at]] + code[at + 1..]
 
@@ -253,19 +351,47 @@ pub proof fn spaces_do_not_change_a_code(code: [u8], pasted: [u8], at: Size, fan
   prove letters.bare(pasted) == letters.bare(code)
 }
 
-// If one letter of a code is replaced by another, it's refused, however either of them is spaced
-// and whatever its case.
-pub proof fn wrong_letter_is_noticed(code: [u8], mistyped: [u8], at: Size) {
+// If one letter of a deal's code is replaced by another, it's refused or that letter is put right,
+// however either of them is spaced and whatever its case.
+pub proof fn wrong_letter_is_noticed(code: [u8], deal: Deal, mistyped: [u8], at: Size) {
+  require is_code_of(code, deal)
   require letters.differ_in_one(letters.bare(code), letters.bare(mistyped), at)
-  claim if decode(code) succeeds { decode(mistyped) fails }
+  claim if decode(mistyped) returns shown {
+    shown.deal == deal
+      and shown.changed_letter == at + 1
+      and (letters.bare(code)[at], letters.bare(mistyped)[at]) is ('D', 'O') | ('O', 'D')
+  }
 
   letters.typo_fails_the_check(code, mistyped, at)
+  prove every slip_at: Size, other: Deal {
+    if is_slip_for(mistyped, slip_at, other) {
+      slip_at == at
+        and other == deal
+        and letters.bare(code) == slips.reread(letters.bare(mistyped), at)
+    }
+  } by {
+    letters.capitals_are_bare(slips.reread(letters.bare(mistyped), slip_at))
+    slips.wrong_letter_is_no_slip(letters.bare(mistyped), slip_at, letters.bare(code), at)
+    codec.spells_one_deal(
+      letters.base_26(letters.bare(code)) / letters.check_prime,
+      deal,
+      0,
+      other,
+      0,
+    )
+  }
 }
 
-// The same goes for two different neighbors that are swapped, even across a space or a hyphen.
-pub proof fn swap_is_noticed(code: [u8], mistyped: [u8], at: Size) {
+// If two different neighbors are swapped, even across a space or a hyphen, it's always refused.
+pub proof fn swap_is_noticed(code: [u8], deal: Deal, mistyped: [u8], at: Size) {
+  require is_code_of(code, deal)
   require letters.differ_by_a_swap(letters.bare(code), letters.bare(mistyped), at)
-  claim if decode(code) succeeds { decode(mistyped) fails }
+  claim decode(mistyped) fails
 
   letters.typo_fails_the_check(code, mistyped, at)
+  letters.capitals_are_bare(letters.bare(code))
+  letters.capitals_are_readable(letters.bare(code))
+  prove slips.swapped(letters.bare(mistyped), at) == letters.bare(code)
+  prove is_code_of(letters.bare(code), deal)
+  prove is_a_swapped_code(letters.bare(mistyped))
 }

@@ -269,7 +269,7 @@ test "a code that's copied out shows its deal, unless it has a typo" (seed: Int)
   for at in 1..code.size {
     var wrong = copy code, swapped = copy code
     wrong[at] = 'A' + (code[at] - 'A' + 1 + u8(rng.below(25))) % 26
-    if (code[at], wrong[at]) is ('D', 'O') | ('O', 'D') and not is_a_swapped_code(wrong) {
+    if (code[at], wrong[at]) is ('D', 'O') | ('O', 'D') and not has_a_swap(wrong) {
       expect decode(copied_out(wrong, edit rng)) == forgiven(code, at + 1, Char(code[at]))
     } else {
       expect decode(copied_out(wrong, edit rng)) fails :mistyped
@@ -288,7 +288,7 @@ fn forgiven(right: [u8], number: Int, letter: Char) -> Replay {
 }
 
 // True if these capitals are some deal's code with two neighbors swapped.
-fn is_a_swapped_code(given: [u8]) -> Bool {
+fn has_a_swap(given: [u8]) -> Bool {
   for at in 1..given.size {
     other = concat([given[..at - 1], [given[at], given[at - 1]], given[at + 1..]])
     _ = decode_deal(other) catch _ { continue }
@@ -379,7 +379,7 @@ test "each D or O of a code is put right, unless the slip could be a swap" {
       if letter is not 'D' | 'O' { continue }
       given = concat([code[..at], if letter == 'D' { "O" } else { "D" }, code[at + 1..]])
       slipped += 1
-      if is_a_swapped_code(given) {
+      if has_a_swap(given) {
         expect decode(copied_out(given, edit rng)) fails :mistyped
         refused += 1
       } else {

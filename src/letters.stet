@@ -53,6 +53,7 @@ pub fn read(code: [u8]) -> Nat fails BadCode {
   claim succeeds == (is_readable(code) and passes_the_check(code))
   claim if succeeds { result.value() == base_26(bare(code)) / check_prime }
   claim if fails :not_a_letter(position) { is_first_stray(code, position) }
+  claim (fails :mistyped) == (is_readable(code) and not passes_the_check(code))
 
   // A code may be of any length, so it's read where it lies, and not copied with plain spacing.
   var value = Nat.zero(), count = 0, at = 0, position = 0
@@ -101,6 +102,10 @@ pub spec fn bare(code: [u8]) -> [u8] {
     'a'..='z' => [last - 'a' + 'A']
     else => []
   }
+}
+
+pub spec fn are_capitals(code: [u8]) -> Bool {
+  every letter in code { 'A' <= letter <= 'Z' }
 }
 
 // True if the code has only letters, white space and hyphens or dashes, and not too many letters.
@@ -176,9 +181,16 @@ proof fn few_capitals(value: Int, count: Int) {
   if value > 0 { few_capitals(value / 26, count - 1) }
 }
 
-proof fn capitals_are_bare(code: [u8]) {
-  require every letter in code { 'A' <= letter <= 'Z' }
+pub proof fn capitals_are_bare(code: [u8]) {
+  require are_capitals(code)
   claim bare(code) == code
+}
+
+pub proof fn capitals_are_readable(code: [u8]) {
+  require are_capitals(code), code.size <= max_letters
+  claim is_readable(code)
+
+  capitals_are_bare(code)
 }
 
 pub proof fn bare_joins(a: [u8], b: [u8]) {
@@ -201,7 +213,7 @@ pub proof fn typo_fails_the_check(code: [u8], typed: [u8], at: Int) {
 }
 
 // Once two codes leave different remainders, the same further letters can't make them agree.
-proof fn stay_apart(a: [u8], b: [u8], at: Int) {
+pub proof fn stay_apart(a: [u8], b: [u8], at: Int) {
   require 0 <= at <= a.size, a.size == b.size, a[at..] == b[at..]
   require (base_26(a[..at]) - base_26(b[..at])) % check_prime != 0
   decreases a.size - at
