@@ -72,10 +72,11 @@ proof fn two_letters_stay_apart(a: [u8], b: [u8], first: Int, second: Int) {
 
   gap_is_carried(a, b, first, second - first - 1)
   slip_is_never_canceled()
-  prove -25 <= first_gap <= 25 and -25 <= second_gap <= 25
   prove not cancels(first_gap, second_gap, second - first)
   prove base_26(a[..second + 1]) - base_26(b[..second + 1])
     == first_gap * 26.power(second - first) + second_gap
+
+  // The letters after the second wrong one can't close the gap.
   letters.stay_apart(a, b, second + 1)
 }
 
@@ -88,7 +89,6 @@ proof fn gap_is_carried(a: [u8], b: [u8], first: Int, count: Int) {
 
   claim base_26(a[..end]) - base_26(b[..end]) == (Int(a[first]) - Int(b[first])) * 26.power(count)
 
-  prove a[..first] == b[..first]
   if count > 0 { gap_is_carried(a, b, first, count - 1) }
 }
 
