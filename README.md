@@ -68,6 +68,20 @@ encoding, and for a byte order mark at the start of a deal.
 A typed deal may have 65,536 bytes at most, comments included. A longer text is refused as unreadable,
 whatever it holds. That's the only case in which a legal deal is refused.
 
+## A D copied as an O
+A handwritten D looks like an O. If a code fails its check, and changing one D to an O or one O to a D
+makes it a deal's code, it's decoded as that deal. The replay's text then begins with one more line:
+```text
+Letter 20 of the code was read as O.
+```
+That names the right letter. Its number counts the letters as given, from 1, with any A at the start but
+without spaces and dashes. The rest of the text, the deal, its typed form and its score are those of the
+right code. No other letter is ever changed, nor more than one, and the digit 0 isn't taken for an O.
+
+About 1 such slip in 750 can't be put right, because the same letters are also another deal's code with
+two neighbors swapped. A guess could show the wrong deal, so it's refused like any other typo, with
+`the code has a wrong, missing or extra letter`.
+
 ## The rules that are checked
 - A player follows suit, or else plays a trump. A trump has to beat those in the trick if the player
   has one that can. The Excuse may be played at any time, and if it's led, the next card sets the suit.
@@ -107,12 +121,15 @@ dist/c/tarot.h describes each struct, and hosts/c/ shows every call in use.
 |-|-|
 | `tarot_encode(bytes)` | The code of a typed deal, or a `tarot_Refusal`. For an illegal play, that has the `trick`, `player`, `card` and `duty`. |
 | `tarot_encode_deal(&deal)` | The same, for a `tarot_Deal` that you've filled in. Its list of `handfuls` may be in any order, or empty. |
-| `tarot_decode(bytes)` | A `tarot_Replay` or a `tarot_BadCode`. A replay has the `deal`, the taker's `partner`, the `tricks` with their winners, the `score`, a `text` to read, and the deal as `typed`. |
+| `tarot_decode(bytes)` | A `tarot_Replay` or a `tarot_BadCode`. A replay has the `deal`, the taker's `partner`, the `tricks` with their winners, the `score`, a `text` to read, the deal as `typed`, and any `changed_letter`. |
 | `tarot_refusal_message(&refusal)`, `tarot_bad_code_message(&problem)` | The reason, in words. |
 | `tarot_card_name(&card)` | A name such as `KS`. |
 
 A `tarot_Score` has each step of the working, and each player's score, as whole numbers. So its card
 points are doubled, and a `taker_half_points` of 99 is 49.5 points.
+
+If a D or an O was put right, `changed_letter.is_some` is true, and its `value` is that letter's number.
+`tarot_encode_deal(&replay.deal)` then gives the code to keep.
 
 Texts have a size and no zero byte. Free results with `tarot_drop_Text`, `tarot_drop_Replay` and
 `tarot_drop_Refusal`. If you call from a thread of your own, give it 2 MB of stack. The limit on a
@@ -137,7 +154,8 @@ choice among all such sets. A player's options for a handful are none, and then 
 hold, so a deal without any has the code that it had before handfuls were kept.
 
 The number is multiplied by the prime 17,573, has 1 added, and is written in base 26. That costs
-three letters, and lets only about one garbled code in 17,573 pass for a deal.
+three letters, and lets only about one garbled code in 17,573 pass for a deal as it stands. Each D or O
+in it is one more chance, so with the usual five or six, up to about one in 2,600 shows a deal.
 
 ## What's proved, and what's tested
 The rules of the game, the score and the typed form are each written a second time for the proofs,
@@ -160,7 +178,12 @@ These are proved, for every input:
   that it says.
 - **A forced card takes no space.** Each played card is numbered among exactly the legal ones, and a
   choice with one option leaves the number as it would be without it. A code is never padded.
-- **A code with one wrong letter, or two different neighbors swapped, is refused.**
+- **A deal's code with one wrong letter, or two different neighbors swapped, never shows another deal.**
+  A swap is always refused. So is a wrong letter, unless it's a D for an O or the reverse.
+- **One D for an O, or O for a D, is put right,** unless the code is also a deal's with two neighbors
+  swapped. If it isn't put right, a code that fails the check is refused as mistyped.
+- **No letter is changed without the replay saying which,** in `changed_letter` and in the first line of
+  its `text`. The rest is the right code's replay. A right code has no letter changed and no line added.
 - **A code shows the same deal in any case,** and with any ASCII spaces, tabs, line breaks and hyphens.
 - **A word processor's spacing changes no deal.** With one of its spaces for a plain one, a text within
   the size limit gets the same code, or is still refused. With one of its spaces or dashes, a code
@@ -177,14 +200,15 @@ These are proved, for every input:
 The proofs stop here:
 - A call still aborts the program if memory or stack runs out, or if C passes an impossible struct.
 - A missing or extra letter, or several wrong ones, is only very likely to be noticed. When it isn't,
-  the code shows some other legal deal, with no warning.
+  the code shows some other legal deal, either with no warning or as if a D or an O had been put right.
 - The compiler, the claims of its standard library and the C that it generates are trusted.
 
 The rest is only tested, much of it against a plain model that plays random games:
 - Which fault is named for an illegal setup or handful or an unreadable text, the trick at which a play
   stopped early, and the wording of messages. That includes getting the same refusal with either spacing.
-- A replay's `text`, with the score as it's printed there, its `typed` form, and the name that
-  `tarot_card_name` gives.
+- The rest of a replay's `text`, with the score as it's printed there, its `typed` form, and the name
+  that `tarot_card_name` gives.
+- How rarely a D for an O has to be refused. That was measured on 45,364 slips in random deals.
 - That old codes keep their meaning, and a deal without handfuls keeps its code. The codes of 2,003
   such deals are pinned, and those of 500 more that may have handfuls.
 - That 4 MB of memory is enough for any typed deal or code, and 1 KB to refuse a text that's too long.
