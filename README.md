@@ -78,7 +78,7 @@ That names the right letter. Its number counts the letters as given, from 1, wit
 without spaces and dashes. The rest of the text, the deal, its typed form and its score are those of the
 right code. No other letter is ever changed, nor more than one, and the digit 0 isn't taken for an O.
 
-About 1 such slip in 750 can't be put right, because the same letters are also another deal's code with
+About 1 such slip in 260 can't be put right, because the same letters are also another deal's code with
 two neighbors swapped. A guess could show the wrong deal, so it's refused like any other typo, with
 `the code has a wrong, missing or extra letter`.
 
@@ -154,8 +154,17 @@ choice among all such sets. A player's options for a handful are none, and then 
 hold, so a deal without any has the code that it had before handfuls were kept.
 
 The number is multiplied by the prime 17,573, has 1 added, and is written in base 26. That costs
-three letters, and lets only about one garbled code in 17,573 pass for a deal as it stands. Each D or O
-in it is one more chance, so with the usual five or six, up to about one in 2,600 shows a deal.
+three letters, and catches any one wrong letter or swap of neighbors. Other mistakes sometimes show
+another deal:
+
+| The mistake | How often it shows another deal, roughly |
+|-|-|
+| A missing letter | 1 in 4,000 |
+| An extra letter | 1 in 7,000 |
+| Two wrong letters, anywhere | 1 in 2,300 |
+| Two slips between D and O | 1 in 1,300 |
+| Two wrong letters, six places apart | 1 in 460 |
+| Two wrong letters, three places apart | 1 in 150 |
 
 ## What's proved, and what's tested
 The rules of the game, the score and the typed form are each written a second time for the proofs,
@@ -164,7 +173,8 @@ src/replay.stet, src/cards.stet and src/spacing.stet, and in src/scoring_rules.s
 src/typed_form.stet. A proof shows that the code agrees with them, and not that they're the rules that
 your table plays.
 
-These are proved, for every input:
+These are proved, for every input. What they say of a deal or a score holds for the replay's `deal`,
+`tricks` and `score`. Writing those out, as its `text` and its `typed` form, is only tested.
 - **A deal comes back.** Its code is never refused, and gives the same seats, contract, slam, call,
   handfuls and plays, and the same cards in each hand, the dog and the discard. Only the order of the
   handfuls, and of the cards in a pile, changes.
@@ -173,22 +183,21 @@ These are proved, for every input:
 - **After a legal setup, the first card that breaks a duty is refused** with its trick, player and duty.
   The proof covers who leads first and what the taker holds after the discard. Each card leaves its
   player's hand, the turn passes in order, and the best card's player leads next.
-- **A typed deal is read as it's written.** A text is refused as unreadable only if it isn't in the
-  typed form or is too long, and always then. Otherwise it gets the code or the refusal of the deal
-  that it says.
+- **A typed deal is read as it's written.** A text that's too long, or isn't in the typed form, is refused
+  as unreadable. Any other text gets the code or the refusal of the deal that it describes.
 - **A forced card takes no space.** Each played card is numbered among exactly the legal ones, and a
   choice with one option leaves the number as it would be without it. A code is never padded.
 - **A deal's code with one wrong letter, or two different neighbors swapped, never shows another deal.**
   A swap is always refused. So is a wrong letter, unless it's a D for an O or the reverse.
-- **One D for an O, or O for a D, is put right,** unless the code is also a deal's with two neighbors
-  swapped. If it isn't put right, a code that fails the check is refused as mistyped.
+- **One D for an O, or O for a D, is put right,** unless swapping two neighbors would also make it a
+  deal's code. Then it's refused as mistyped.
 - **No letter is changed without the replay saying which,** in `changed_letter` and in the first line of
   its `text`. The rest is the right code's replay. A right code has no letter changed and no line added.
 - **A code shows the same deal in any case,** and with any ASCII spaces, tabs, line breaks and hyphens.
-- **A word processor's spacing changes no deal.** With one of its spaces for a plain one, a text within
-  the size limit gets the same code, or is still refused. With one of its spaces or dashes, a code
-  shows the same deal, or is still refused. Each counts as one character when a refusal says which
-  character of a code isn't a letter.
+- **A word processor's spacing changes no deal.** The spaces listed above may stand for plain ones in a
+  typed deal that stays within the size limit, and both the spaces and the dashes may in a code. What
+  was refused is still refused. Each counts as one character when a refusal says which character of a
+  code isn't a letter.
 - **Any code that's accepted shows a legal deal,** with no handful that couldn't be held. The replay's
   `tricks` have each card, who played it and whether it was forced.
 - **A replay has the right `partner`, and the right `winner` for each trick,** even when the Excuse
@@ -199,16 +208,18 @@ These are proved, for every input:
 
 The proofs stop here:
 - A call still aborts the program if memory or stack runs out, or if C passes an impossible struct.
-- A missing or extra letter, or several wrong ones, is only very likely to be noticed. When it isn't,
-  the code shows some other legal deal, either with no warning or as if a D or an O had been put right.
+- A missing or extra letter, or two or more wrong ones, can show some other legal deal, as often as the
+  table above says. That comes either with no warning, or as if a D or an O had been put right. So
+  `Letter 20 of the code was read as O.` doesn't prove that it's the deal that was meant.
 - The compiler, the claims of its standard library and the C that it generates are trusted.
 
 The rest is only tested, much of it against a plain model that plays random games:
 - Which fault is named for an illegal setup or handful or an unreadable text, the trick at which a play
   stopped early, and the wording of messages. That includes getting the same refusal with either spacing.
-- The rest of a replay's `text`, with the score as it's printed there, its `typed` form, and the name
-  that `tarot_card_name` gives.
-- How rarely a D for an O has to be refused. That was measured on 45,364 slips in random deals.
+- The name that `tarot_card_name` gives, a replay's `typed` form, and all of its `text` but the line
+  about a changed letter.
+- How often a D for an O has to be refused, and how often a mistake shows another deal. Those rates
+  were measured once, on random deals, and no test checks them.
 - That old codes keep their meaning, and a deal without handfuls keeps its code. The codes of 2,003
   such deals are pinned, and those of 500 more that may have handfuls.
 - That 4 MB of memory is enough for any typed deal or code, and 1 KB to refuse a text that's too long.
