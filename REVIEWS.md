@@ -45,3 +45,37 @@ The rates are for the codes of random deals, played at random.
 
 4. **A missing letter shows another deal about 1 time in 4,000, and an extra one 1 in 7,000.** The owner
    accepted 1 in 17,573, before a D or an O was forgiven. Does that still stand?
+
+## 2027-01-09, of 98da7d9
+**I found no bug in the program.** The four points above are still open, and I add one.
+
+### What I tried, mostly through the release build for C
+- 150,000 deals with up to three changes each, to the seats, the cards dealt, the call, the discard, the
+  handfuls or the plays, against a separate model. Each got a code, or a true reason in NOTES.md's order.
+  A struct filled in by C got the same answer as the typed form, and the release build as the plain one.
+  The structs had extreme players' numbers, null lists, and rubbish in an unused `called`.
+- Four earlier versions, back to the first with a C caller (70b9c86). 3,000 deals without handfuls got
+  the same code in each, and today's replay begins with the old one. 3,000 made-up codes meant the same
+  in the first as today. The version before handfuls refused all 755 codes that had one.
+- 5,000 typed deals with their lines interleaved, and with mixed case, commas, odd spaces and comments
+  that aren't UTF-8. Their codes, with a D for an O, any spacing and As in front, named the right
+  letter, but for 8 that were refused.
+- 169,000 calls inside `tarot_TRY`, from eight threads that shared their arguments, with memory limits
+  from 1 byte up. Each gave the right answer or ran out of memory. In shorter runs, valgrind found no
+  leak and helgrind no race. The C tests also pass as C99, statically linked and with sanitizers.
+- Point 3 above, measured again: 960 of 245,360 slips were refused, which bears out 1 in 260. Each of
+  them also passes the check with two neighbors swapped, as NOTES.md says.
+
+### For the owner to decide
+5. **Nothing tells the scoring program how long a code can be, and one that's cut short can show another
+   deal.** README.md says only "about 66 letters". In 24,000 random deals, 42% of the codes were longer
+   than that. The longest had 76 letters, and with lopsided deals among them it had 85.
+   With 1 to 10 letters cut from its end, a code showed another deal 86 times in 240,000, or 1 in 2,800.
+   Of those, 80 came as if a D or an O had been put right, and 6 with no warning.
+
+       FOTVZYQXHOBCRCURMXLZHQMSHJHRAZFNDWBOOMCLPZAYFAPLIHRLKUHGTCDHZHZWD
+
+   That's a garde for five, `Scores: +84 +84 +84 -168 -84`. Without its last four letters it's a garde
+   contre for four, `Scores: +420 +420 -1260 +420`, with no added line. Even `B` alone is a deal's code.
+   The true limit is 100 letters. It counts any As in front, though NOTES.md says that they're ignored.
+   Should README.md and tarot.h give that limit, as they do a typed deal's?
