@@ -370,6 +370,45 @@ test "a slip is put right if a swap would pass the check, but give no deal" {
     == forgiven("VMCTHNHTXJNFZSJYYHVOWVDHEPCJPLFLXVRLEGXEGLUKLIAVQKVKSZZPHICJWFJO", 64, 'O')
 }
 
+// The codes of two deals, which differ only between D and O, in letters 20, 28 and 29.
+const garde_sans_code = "DRCVKANRYEVHJWJRKRPDIHAJDRKOOPDKYTWNULKSHYVWNLVRIEUEPHXGARUUYFTD"
+const garde_contre_code = "DRCVKANRYEVHJWJRKRPOIHAJDRKDDPDKYTWNULKSHYVWNLVRIEUEPHXGARUUYFTD"
+
+test "right codes that are three slips apart each show their own deal, with no added line" {
+  expect decode(garde_sans_code).text.starts_with("Player 3 dealt. Player 1 took a garde sans.\n")
+  expect last_line(garde_sans_code) == "Scores: -432 +216 +216"
+  expect last_line(garde_contre_code) == "Scores: -1242 +414 +414 +414"
+
+  code = each(garde_sans_code, garde_contre_code)
+  expect decode(code) == replay.of(decode_deal(code))
+}
+
+test "two slips in one deal's code are refused, though they're one slip in another's" {
+  given = each(
+    "DRCVKANRYEVHJWJRKRPDIHAJDRKDDPDKYTWNULKSHYVWNLVRIEUEPHXGARUUYFTD",
+    "DRCVKANRYEVHJWJRKRPDIHAJDRKDOPDKYTWNULKSHYVWNLVRIEUEPHXGARUUYFTD",
+  )
+  for copied in [Text(given), given.lower_ascii(), given.replace("R", "-R-"), "AA{given}"] {
+    expect shown_for(copied) == "the code has a wrong, missing or extra letter"
+  }
+}
+
+test "that goes for a D for an O together with an O for a D" {
+  expect last_line("ZPYKSTCHVMQNQJNSCSOWKISKLUDDWTXXYZQQNGZEGEYIHTLKOQYCHSNVJKUEKG")
+    == "Scores: +120 +120 +120 -360"
+  expect decode("ZPYKSTCHVMQNQJNSCSDWKISKLUODWTXXYZQQNGZEGEYIHTLKOQYCHSNVJKUEKG") fails :mistyped
+}
+
+test "a slip is put right if two other changes would pass the check, but give no deal" {
+  expect decode(
+    "BGMYBMETHEOTWGOYIZDDVCBGCVGEYFSEPCBKMUSUZDEVYMMGVTIHNOYPGYYKUHQGWPYQEHUWBG"
+  ) fails :too_long
+
+  right = "BGMYBMETHEDTWGOYIZOOVCBGCVGEYFSEPCBKMUSUZDEVYMMGVTIHNOYPGYYKUHQGWPYQEHUWBG"
+  given = "BGMYBMETHEDTWGOYIZODVCBGCVGEYFSEPCBKMUSUZDEVYMMGVTIHNOYPGYYKUHQGWPYQEHUWBG"
+  expect decode(given) == forgiven(right, 20, 'O')
+}
+
 test "each D or O of a code is put right, unless the slip could be a swap" {
   var rng = random.new(4), slipped = 0, refused = 0
   for _ in 0..400 {
