@@ -395,3 +395,17 @@ pub proof fn swap_is_noticed(code: [u8], deal: Deal, mistyped: [u8], at: Size) {
   prove is_code_of(letters.bare(code), deal)
   prove is_a_swapped_code(letters.bare(mistyped))
 }
+
+// If two of its letters slip between D and O, a deal's code is always refused.
+pub proof fn two_slips_are_noticed(
+  code: [u8],
+  deal: Deal,
+  mistyped: [u8],
+  first: Size,
+  second: Size,
+) {
+  require is_code_of(code, deal)
+  require slips.differ_by_two_slips(letters.bare(code), letters.bare(mistyped), first, second)
+  claim decode(mistyped) fails
+  claim if letters.is_readable(mistyped) { decode(mistyped) fails :mistyped }
+}

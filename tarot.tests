@@ -430,6 +430,34 @@ test "each D or O of a code is put right, unless the slip could be a swap" {
   expect (slipped, refused) == (2252, 2)
 }
 
+// Returns the positions of the code's Ds and Os.
+fn look_alikes(code: [u8]) -> List<Int> {
+  List.filled_by(code.size, at => at).filter(at => code[at] is 'D' | 'O')
+}
+
+// Returns the code with a slip between D and O at this position.
+fn slipped_at(code: [u8], at: Int) -> List<u8> {
+  concat([code[..at], if code[at] == 'D' { "O" } else { "D" }, code[at + 1..]])
+}
+
+// Returns each way to copy the code with two slips between D and O.
+fn with_two_slips(code: [u8]) -> List<List<u8>> {
+  places = look_alikes(code)
+  places.flat_map(first => {
+    places.filter(at => at > first).map(second => slipped_at(slipped_at(code, first), second))
+  })
+}
+
+test "a deal's code with any two slips between D and O is refused" {
+  // Only about 1 pair in 1,300 is also one slip in another deal's code, so this takes many deals.
+  var rng = random.new(5)
+  for _ in 0..2000 {
+    zeros = "A".repeat(rng.below(3))
+    code = concat([zeros, encode_deal(model.random_game(edit rng).deal)])
+    for given in with_two_slips(code) { expect decode(copied_out(given, edit rng)) fails :mistyped }
+  }
+}
+
 test "refusals are put into words" {
   expect refusal_message(
     refusal_of(Deal { ..decode("B").deal, plays: [] }) else panic("it's refused")

@@ -40,6 +40,18 @@ pub spec fn swapped(code: [u8], at: Int) -> [u8] {
   code.with_item_at(at, code[at + 1]).with_item_at(at + 1, code[at])
 }
 
+// True if one has a D where the other has an O in just these two places, and they're otherwise
+// equal.
+pub spec fn differ_by_two_slips(a: [u8], b: [u8], first: Int, second: Int) -> Bool {
+  0 <= first < second < a.size and a.size == b.size and every at in 0..a.size {
+    if at == first or at == second {
+      (a[at], b[at]) is ('D', 'O') | ('O', 'D')
+    } else {
+      a[at] == b[at]
+    }
+  }
+}
+
 // No two codes that pass the check differ by just a D for an O and one wrong letter elsewhere. So
 // putting a D or an O right can't turn a code with one wrong letter into another deal's.
 pub proof fn wrong_letter_is_no_slip(given: [u8], at: Int, other: [u8], other_at: Int) {
