@@ -1,14 +1,7 @@
 # Notes
 
 ## Open questions
-**Should a D copied as an O be forgiven even if the code could be another deal's, with two neighbors
-swapped?** The ticket asks for every such slip to be put right, but for about 1 in 750 that breaks
-rule 5. So those are still refused. For example, the first two of these are the codes of different
-deals. The third is the first with an O for letter 62, and also the second with letters 7 and 8 swapped.
-
-    YYDGWDEWSYBNMSHWQNFFRAWIUCHPEJEIOUESLEJLBPSFSLSDTSCIVUEVXOKAEDNP
-    YYDGWDWESYBNMSHWQNFFRAWIUCHPEJEIOUESLEJLBPSFSLSDTSCIVUEVXOKAEONP
-    YYDGWDEWSYBNMSHWQNFFRAWIUCHPEJEIOUESLEJLBPSFSLSDTSCIVUEVXOKAEONP
+None.
 
 ## Rules that must always hold
 1. A code gives back exactly the hands, dog, discard, handfuls and played cards that it was made from.
@@ -25,6 +18,7 @@ deals. The third is the first with an O for letter 62, and also the second with 
 10. The two sides' card points total 91, and the players' scores total zero.
 11. A deal's code, copied rightly, gives its replay with no letter changed and no added line.
 12. No letter is changed without the replay saying which. Only one ever is, and only between D and O.
+13. A deal's code with one or two slips between D and O never shows another deal. Two are never put right.
 
 ## Other rules
 - The rules are those of the Fédération Française de Tarot, as README.md gives them. With five players,
@@ -46,6 +40,6 @@ deals. The third is the first with an O for letter 62, and also the second with 
   `dealer: 0` is, and not as unreadable.
 - Play that stops early gets no code, but an illegal card in it is still named.
 - An A at the start of a code is a leading zero. It's never written, and is ignored when read.
-- A code that's one change between D and O from a deal's code is read as that deal, unless swapping two
-  neighbors would also make it a deal's code, even one that starts with an A. Then it's refused with
-  `the code has a wrong, missing or extra letter`.
+- A swap of neighbors that would also explain a slip between D and O gets it refused, even if the other
+  deal's code then starts with an A. A swap or a pair of changes that passes the check, but is too long
+  to be a deal, is no reason to refuse it.

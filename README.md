@@ -78,9 +78,9 @@ That names the right letter. Its number counts the letters as given, from 1, wit
 without spaces and dashes. The rest of the text, the deal, its typed form and its score are those of the
 right code. No other letter is ever changed, nor more than one, and the digit 0 isn't taken for an O.
 
-About 1 such slip in 260 can't be put right, because the same letters are also another deal's code with
-two neighbors swapped. A guess could show the wrong deal, so it's refused like any other typo, with
-`the code has a wrong, missing or extra letter`.
+A D or an O isn't put right if swapping two neighbors, or changing two of the given letters between D and
+O, would also make a deal's code. A guess could show the wrong deal, so it's refused like any other typo,
+with `the code has a wrong, missing or extra letter`. Two slips are never put right.
 
 ## The rules that are checked
 - A player follows suit, or else plays a trump. A trump has to beat those in the trick if the player
@@ -162,7 +162,6 @@ another deal:
 | A missing letter | 1 in 4,000 |
 | An extra letter | 1 in 7,000 |
 | Two wrong letters, anywhere | 1 in 2,300 |
-| Two slips between D and O | 1 in 1,300 |
 | Two wrong letters, six places apart | 1 in 460 |
 | Two wrong letters, three places apart | 1 in 150 |
 
@@ -189,8 +188,9 @@ These are proved, for every input. What they say of a deal or a score holds for 
   choice with one option leaves the number as it would be without it. A code is never padded.
 - **A deal's code with one wrong letter, or two different neighbors swapped, never shows another deal.**
   A swap is always refused. So is a wrong letter, unless it's a D for an O or the reverse.
-- **One D for an O, or O for a D, is put right,** unless swapping two neighbors would also make it a
-  deal's code. Then it's refused as mistyped.
+- **One D for an O, or O for a D, is put right,** unless swapping two neighbors, or changing two letters
+  between D and O, would also make it a deal's code. Then it's refused as mistyped.
+- **A deal's code with two slips between D and O is always refused** as mistyped.
 - **No letter is changed without the replay saying which,** in `changed_letter` and in the first line of
   its `text`. The rest is the right code's replay. A right code has no letter changed and no line added.
 - **A code shows the same deal in any case,** and with any ASCII spaces, tabs, line breaks and hyphens.
@@ -208,9 +208,10 @@ These are proved, for every input. What they say of a deal or a score holds for 
 
 The proofs stop here:
 - A call still aborts the program if memory or stack runs out, or if C passes an impossible struct.
-- A missing or extra letter, or two or more wrong ones, can show some other legal deal, as often as the
-  table above says. That comes either with no warning, or as if a D or an O had been put right. So
-  `Letter 20 of the code was read as O.` doesn't prove that it's the deal that was meant.
+- A missing or extra letter, two wrong ones that aren't both slips between D and O, or any three or more,
+  can show some other legal deal, as often as the table above says. That comes either with no warning,
+  or as if a D or an O had been put right. So `Letter 20 of the code was read as O.` doesn't prove that
+  it's the deal that was meant.
 - The compiler, the claims of its standard library and the C that it generates are trusted.
 
 The rest is only tested, much of it against a plain model that plays random games:

@@ -59,7 +59,7 @@ export fn decode(code: [u8]) -> Replay fails BadCode {
   }
 
   claim every original: Deal, at: Size {
-    if is_slip_for(code, at, original) and not is_a_swapped_code(letters.bare(code)) {
+    if is_slip_for(code, at, original) and not is_in_doubt(letters.bare(code)) {
       succeeds and result.deal == original and result.changed_letter == at + 1
     }
   }
@@ -67,7 +67,7 @@ export fn decode(code: [u8]) -> Replay fails BadCode {
   // No letter is changed but the one that the replay names.
   claim if succeeds {
     if result.changed_letter is some(number) {
-      is_slip_for(code, number - 1, result.deal) and not is_a_swapped_code(letters.bare(code))
+      is_slip_for(code, number - 1, result.deal) and not is_in_doubt(letters.bare(code))
     } else {
       letters.passes_the_check(code) and is_code_of(code, result.deal)
     }
@@ -134,7 +134,7 @@ data Mended { code: List<u8>, at: Size }
 // Returns the deal's code that these capitals are, but for one D copied as an O or the reverse.
 fn mend(given: [u8]) -> Mended? {
   claim (result is not none)
-    == (not is_a_swapped_code(given) and any at in 0..given.size {
+    == (not is_in_doubt(given) and any at in 0..given.size {
       slips.has_d_or_o(given, at) and has_a_deal(slips.reread(given, at))
     })
 
@@ -148,9 +148,10 @@ fn mend(given: [u8]) -> Mended? {
     code = slips.with_look_alike(given, at) else continue
     if not is_a_code(code) { continue }
 
-    // The check can't always tell this slip from a swap in another deal's code, and a swap must
-    // never show the wrong deal.
-    return if could_be_swapped(given) { none } else { Mended { code, at } }
+    // The check can't always tell this slip from a swap or two slips in another deal's code, and
+    // those must never show the wrong deal.
+    if could_be_swapped(given) or could_have_two_slips(given) { return none }
+    return Mended { code, at }
   }
 
   none
@@ -162,6 +163,21 @@ fn could_be_swapped(given: [u8]) -> Bool {
 
   for at in 0..given.size - 1 {
     if is_a_code(slips.with_swap(given, at)) { return true }
+  }
+
+  false
+}
+
+// True if changing two of these capitals between D and O makes them a deal's code.
+fn could_have_two_slips(given: [u8]) -> Bool {
+  claim result == is_a_code_with_two_slips(given)
+
+  for first in 0..given.size {
+    once = slips.with_look_alike(given, first) else continue
+    for second in first + 1..given.size {
+      twice = slips.with_look_alike(once, second) else continue
+      if is_a_code(twice) { return true }
+    }
   }
 
   false
@@ -265,9 +281,25 @@ spec fn is_slip_for(code: [u8], at: Int, deal: Deal) -> Bool {
     and is_code_of(slips.reread(letters.bare(code), at), deal)
 }
 
+// True if a mistake other than a single slip could have made these capitals from a deal's code.
+spec fn is_in_doubt(given: [u8]) -> Bool {
+  is_a_swapped_code(given) or is_a_code_with_two_slips(given)
+}
+
 // True if these capitals are some deal's code with two neighbors swapped.
 spec fn is_a_swapped_code(given: [u8]) -> Bool {
   any at in 0..given.size - 1 { has_a_deal(slips.swapped(given, at)) }
+}
+
+// True if these capitals are some deal's code with two slips between D and O.
+spec fn is_a_code_with_two_slips(given: [u8]) -> Bool {
+  any first in 0..given.size {
+    any second in first + 1..given.size {
+      slips.has_d_or_o(given, first)
+        and slips.has_d_or_o(given, second)
+        and has_a_deal(slips.reread(slips.reread(given, first), second))
+    }
+  }
 }
 
 proof fn only_one_slip(code: [u8], at: Int, deal: Deal, other_at: Int, other: Deal) {
@@ -408,4 +440,12 @@ pub proof fn two_slips_are_noticed(
   require slips.differ_by_two_slips(letters.bare(code), letters.bare(mistyped), first, second)
   claim decode(mistyped) fails
   claim if letters.is_readable(mistyped) { decode(mistyped) fails :mistyped }
+
+  given = letters.bare(mistyped)
+  slips.two_slips_fail_the_check(letters.bare(code), given, first, second)
+  letters.capitals_are_bare(letters.bare(code))
+  letters.capitals_are_readable(letters.bare(code))
+  prove slips.reread(slips.reread(given, first), second) == letters.bare(code)
+  prove is_code_of(letters.bare(code), deal)
+  prove is_a_code_with_two_slips(given)
 }

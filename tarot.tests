@@ -269,7 +269,7 @@ test "a code that's copied out shows its deal, unless it has a typo" (seed: Int)
   for at in 1..code.size {
     var wrong = copy code, swapped = copy code
     wrong[at] = 'A' + (code[at] - 'A' + 1 + u8(rng.below(25))) % 26
-    if (code[at], wrong[at]) is ('D', 'O') | ('O', 'D') and not has_a_swap(wrong) {
+    if (code[at], wrong[at]) is ('D', 'O') | ('O', 'D') and not has_another_reading(wrong) {
       expect decode(copied_out(wrong, edit rng)) == forgiven(code, at + 1, Char(code[at]))
     } else {
       expect decode(copied_out(wrong, edit rng)) fails :mistyped
@@ -287,10 +287,32 @@ fn forgiven(right: [u8], number: Int, letter: Char) -> Replay {
   Replay { ..shown, text: "{line}\n{shown.text}", changed_letter: number }
 }
 
-// True if these capitals are some deal's code with two neighbors swapped.
-fn has_a_swap(given: [u8]) -> Bool {
+// Returns the positions of the code's Ds and Os.
+fn look_alikes(code: [u8]) -> List<Int> {
+  List.filled_by(code.size, at => at).filter(at => code[at] is 'D' | 'O')
+}
+
+// Returns the code with a slip between D and O at this position.
+fn slipped_at(code: [u8], at: Int) -> List<u8> {
+  concat([code[..at], if code[at] == 'D' { "O" } else { "D" }, code[at + 1..]])
+}
+
+// Returns each way to copy the code with two slips between D and O.
+fn with_two_slips(code: [u8]) -> List<List<u8>> {
+  places = look_alikes(code)
+  places.flat_map(first => {
+    places.filter(at => at > first).map(second => slipped_at(slipped_at(code, first), second))
+  })
+}
+
+// True if these capitals are some deal's code with two neighbors swapped, or with two slips.
+fn has_another_reading(given: [u8]) -> Bool {
+  var others = with_two_slips(given)
   for at in 1..given.size {
-    other = concat([given[..at - 1], [given[at], given[at - 1]], given[at + 1..]])
+    others.push(concat([given[..at - 1], [given[at], given[at - 1]], given[at + 1..]]))
+  }
+
+  for other in others {
     _ = decode_deal(other) catch _ { continue }
     return true
   }
@@ -409,16 +431,16 @@ test "a slip is put right if two other changes would pass the check, but give no
   expect decode(given) == forgiven(right, 20, 'O')
 }
 
-test "each D or O of a code is put right, unless the slip could be a swap" {
+test "each D or O of a code is put right, unless the slip could be a swap or two slips" {
   var rng = random.new(4), slipped = 0, refused = 0
   for _ in 0..400 {
     zeros = "A".repeat(rng.below(3))
     code = concat([zeros, encode_deal(model.random_game(edit rng).deal)])
     for at, letter in code {
       if letter is not 'D' | 'O' { continue }
-      given = concat([code[..at], if letter == 'D' { "O" } else { "D" }, code[at + 1..]])
+      given = slipped_at(code, at)
       slipped += 1
-      if has_a_swap(given) {
+      if has_another_reading(given) {
         expect decode(copied_out(given, edit rng)) fails :mistyped
         refused += 1
       } else {
@@ -428,24 +450,6 @@ test "each D or O of a code is put right, unless the slip could be a swap" {
   }
 
   expect (slipped, refused) == (2252, 2)
-}
-
-// Returns the positions of the code's Ds and Os.
-fn look_alikes(code: [u8]) -> List<Int> {
-  List.filled_by(code.size, at => at).filter(at => code[at] is 'D' | 'O')
-}
-
-// Returns the code with a slip between D and O at this position.
-fn slipped_at(code: [u8], at: Int) -> List<u8> {
-  concat([code[..at], if code[at] == 'D' { "O" } else { "D" }, code[at + 1..]])
-}
-
-// Returns each way to copy the code with two slips between D and O.
-fn with_two_slips(code: [u8]) -> List<List<u8>> {
-  places = look_alikes(code)
-  places.flat_map(first => {
-    places.filter(at => at > first).map(second => slipped_at(slipped_at(code, first), second))
-  })
 }
 
 test "a deal's code with any two slips between D and O is refused" {

@@ -68,6 +68,15 @@ pub proof fn wrong_letter_is_no_slip(given: [u8], at: Int, other: [u8], other_at
   }
 }
 
+// No two codes that pass the check are two slips apart.
+pub proof fn two_slips_fail_the_check(code: [u8], given: [u8], first: Int, second: Int) {
+  require letters.are_capitals(code), letters.are_capitals(given), code.size <= max_letters
+  require differ_by_two_slips(code, given, first, second), base_26(code) % check_prime == 1
+  claim base_26(given) % check_prime != 1
+
+  two_letters_stay_apart(code, given, first, second)
+}
+
 const d_to_o = Int('O') - Int('D')
 
 proof fn two_letters_stay_apart(a: [u8], b: [u8], first: Int, second: Int) {
