@@ -26,6 +26,19 @@ slip=$(echo "$code" | sed 's/O/D/')
 test "$(dist/dealcode replay "$slip")" = "$(echo 'Letter 20 of the code was read as O.'; dist/dealcode replay "$code")"
 test "$(dist/dealcode typed "$slip" | dist/dealcode encode)" = "$code"
 
+# Expects the command, given the code, to exit with 0 and write just that output and those errors.
+answers() {
+  dist/dealcode "$1" "$2" > dist/output 2> dist/errors
+  printf '%s\n' "$3" | diff - dist/output
+  if [ -n "$4" ]; then echo "$4"; fi | diff - dist/errors
+}
+
+# The typed form has no room for that line, so it goes to standard error.
+notice='Letter 20 of the code was read as O.'
+answers typed "$code" "$(grep -v '^#' examples/four.txt)" ""
+answers typed "$slip" "$(grep -v '^#' examples/four.txt)" "$notice"
+answers replay "$slip" "$(echo "$notice"; dist/dealcode replay "$code")" ""
+
 # Expects dealcode, with the arguments after the first, to exit with 1 and print just that message.
 refused() {
   expected=$1
