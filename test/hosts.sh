@@ -20,6 +20,23 @@ for deal in examples/*.txt; do
 done
 test "$(dist/dealcode replay "$(dist/dealcode encode < examples/four.txt)" | tail -n 1)" = "Scores: +80 +80 -240 +80"
 
+# Every command that its usage says takes a code names a changed letter, once, wherever that letter is.
+commands=$(dist/dealcode 2>&1 | sed -n 's/.*dealcode \([a-z]*\) CODE.*/\1/p')
+for deal in examples/*.txt; do
+  code=$(dist/dealcode encode < "$deal")
+  for number in $(echo "$code" | fold -w 1 | grep -n '[DO]' | cut -d : -f 1); do
+    letter=$(echo "$code" | cut -c "$number")
+    slip=$(echo "$code" | sed "s/./$(echo "$letter" | tr DO OD)/$number")
+    for command in ${commands:?the usage should list them}; do
+      said=$(dist/dealcode "$command" "$slip" 2>&1 | sed -n '/^Letter/p')
+      if [ "$said" != "Letter $number of the code was read as $letter." ]; then
+        echo "dealcode $command should name letter $number of $slip, but said \"$said\""
+        exit 1
+      fi
+    done
+  done
+done
+
 # A D for an O adds a line to the replay, and none to the typed form.
 code=$(dist/dealcode encode < examples/four.txt)
 slip=$(echo "$code" | sed 's/O/D/')
