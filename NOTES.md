@@ -17,7 +17,8 @@ None.
    that README.md lists as with plain ones.
 10. The two sides' card points total 91, and the players' scores total zero.
 11. A deal's code, copied rightly, gives its replay with no letter changed and no added line.
-12. No letter is changed without the replay saying which. Only one ever is, and only between D and O.
+12. No letter is changed without the replay, and `dealcode typed`, saying which. Only one ever is, and
+    only between D and O.
 13. A deal's code with one or two slips between D and O never shows another deal. Two are never put right.
 
 ## Other rules

@@ -77,6 +77,7 @@ Letter 20 of the code was read as O.
 That names the right letter. Its number counts the letters as given, from 1, with any A at the start but
 without spaces and dashes. The rest of the text, the deal, its typed form and its score are those of the
 right code. No other letter is ever changed, nor more than one, and the digit 0 isn't taken for an O.
+`dealcode typed` writes that line to standard error, so that what it prints can still be encoded.
 
 A D or an O isn't put right if swapping two neighbors, or changing two of the given letters between D and
 O, would also make a deal's code. A guess could show the wrong deal, so it's refused like any other typo,
@@ -129,7 +130,8 @@ A `tarot_Score` has each step of the working, and each player's score, as whole 
 points are doubled, and a `taker_half_points` of 99 is 49.5 points.
 
 If a D or an O was put right, `changed_letter.is_some` is true, and its `value` is that letter's number.
-`tarot_encode_deal(&replay.deal)` then gives the code to keep.
+`tarot_encode_deal(&replay.deal)` then gives the code to keep. If you don't show the member the replay's
+`text`, still show its first line, as `dealcode typed` does.
 
 Texts have a size and no zero byte. Free results with `tarot_drop_Text`, `tarot_drop_Replay` and
 `tarot_drop_Refusal`. If you call from a thread of your own, give it 2 MB of stack. The limit on a
@@ -219,6 +221,7 @@ The rest is only tested, much of it against a plain model that plays random game
   stopped early, and the wording of messages. That includes getting the same refusal with either spacing.
 - The name that `tarot_card_name` gives, a replay's `typed` form, and all of its `text` but the line
   about a changed letter.
+- All that dealcode does, such as passing that line on.
 - How often a D for an O has to be refused, and how often a mistake shows another deal. Those rates
   were measured once, on random deals, and no test checks them.
 - That old codes keep their meaning, and a deal without handfuls keeps its code. The codes of 2,003

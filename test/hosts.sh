@@ -41,7 +41,7 @@ done
 code=$(dist/dealcode encode < examples/four.txt)
 slip=$(echo "$code" | sed 's/O/D/')
 test "$(dist/dealcode replay "$slip")" = "$(echo 'Letter 20 of the code was read as O.'; dist/dealcode replay "$code")"
-test "$(dist/dealcode typed "$slip" | dist/dealcode encode)" = "$code"
+test "$(dist/dealcode typed "$slip" 2> /dev/null | dist/dealcode encode)" = "$code"
 
 # Expects the command, given the code, to exit with 0 and write just that output and those errors.
 answers() {
@@ -50,7 +50,7 @@ answers() {
   if [ -n "$4" ]; then echo "$4"; fi | diff - dist/errors
 }
 
-# The typed form has no room for that line, so it goes to standard error.
+# With the typed form, that line goes to standard error.
 notice='Letter 20 of the code was read as O.'
 answers typed "$code" "$(grep -v '^#' examples/four.txt)" ""
 answers typed "$slip" "$(grep -v '^#' examples/four.txt)" "$notice"

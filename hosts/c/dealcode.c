@@ -42,10 +42,17 @@ static int encode(void) {
   return DONE;
 }
 
+static void put_first_line(tarot_Text text, FILE *stream) {
+  const char *newline = memchr(text.data, '\n', text.size);
+  fwrite(text.data, 1, newline ? (size_t)(newline + 1 - text.data) : text.size, stream);
+}
+
 static int decode(const char *code, bool as_typed) {
   tarot_ReplayOrBadCode replay = tarot_decode((tarot_Bytes){(const uint8_t *)code, strlen(code)});
   if (replay.kind == tarot_ReplayOrBadCode_failed) return refuse(tarot_bad_code_message(&replay.failed));
 
+  // A changed letter is named in the text's first line, and not in the typed form.
+  if (as_typed && replay.ok.changed_letter.is_some) put_first_line(replay.ok.text, stderr);
   put(as_typed ? replay.ok.typed : replay.ok.text, stdout);
   tarot_drop_Replay(&replay.ok);
   return DONE;
