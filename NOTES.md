@@ -20,6 +20,7 @@ None.
 12. No letter is changed without the replay, and `dealcode typed`, saying which. Only one ever is, and
     only between D and O.
 13. A deal's code with one or two slips between D and O never shows another deal. Two are never put right.
+14. No code that's written has more letters than the limit that the scoring program is given.
 
 ## Other rules
 - The rules are those of the Fédération Française de Tarot, as README.md gives them. With five players,
@@ -40,7 +41,8 @@ None.
 - Any whole number is read as a player's, so `handful 0: single` is refused for its player, as
   `dealer: 0` is, and not as unreadable.
 - Play that stops early gets no code, but an illegal card in it is still named.
-- An A at the start of a code is a leading zero. It's never written, and is ignored when read.
+- An A at the start of a code is a leading zero. It's never written. When it's read it doesn't change
+  the deal, but it counts toward the limit of 100 letters.
 - A swap of neighbors that would also explain a slip between D and O gets it refused, even if the other
   deal's code then starts with an A. A swap or a pair of changes that passes the check, but is too long
   to be a deal, is no reason to refuse it.

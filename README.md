@@ -7,6 +7,10 @@ It reads a typed deal for three, four or five players, checks it, and numbers ea
 that were legal, so a forced card takes no space. Decoding gives back the hands, a replay and the
 deal's score. Members and their running results are left to the caller.
 
+Many codes are longer than that, and the limit is 100 letters. Any A in front counts toward the 100, and
+spaces and dashes don't. **A code has to be kept whole.** One that's cut short by 1 to 10 letters shows
+another deal about 1 time in 2,600, and no check can tell.
+
 ## Try it
 Build the library, and the small caller in hosts/c/dealcode.c:
 ```sh
@@ -137,6 +141,10 @@ Texts have a size and no zero byte. Free results with `tarot_drop_Text`, `tarot_
 `tarot_drop_Refusal`. If you call from a thread of your own, give it 2 MB of stack. The limit on a
 typed deal is `tarot_max_typed_size`, so read just one byte more than that from a file, as dealcode does.
 
+The limit on a code is `tarot_max_code_letters`. Wherever you keep one, leave room for that many letters,
+and for a zero byte if you add one. A code as a member typed it may have spaces and dashes besides, so
+pass all of it to `tarot_decode`.
+
 A deal or a code may be any bytes. But a call aborts the program if it runs out of memory, or if a
 struct holds an impossible value, such as a 22 of trumps or an Excuse whose rank isn't 1. To carry on
 instead, make the call inside `tarot_TRY`. Its heap then owns the result, so **free the heap, and don't
@@ -163,6 +171,7 @@ another deal:
 |-|-|
 | A missing letter | 1 in 4,000 |
 | An extra letter | 1 in 7,000 |
+| The last 1 to 10 letters cut off | 1 in 2,600 |
 | Two wrong letters, anywhere | 1 in 2,300 |
 | Two wrong letters, six places apart | 1 in 460 |
 | Two wrong letters, three places apart | 1 in 150 |
@@ -188,6 +197,7 @@ These are proved, for every input. What they say of a deal or a score holds for 
   as unreadable. Any other text gets the code or the refusal of the deal that it describes.
 - **A forced card takes no space.** Each played card is numbered among exactly the legal ones, and a
   choice with one option leaves the number as it would be without it. A code is never padded.
+- **No code that's written has more letters than `tarot_max_code_letters`.**
 - **A deal's code with one wrong letter, or two different neighbors swapped, never shows another deal.**
   A swap is always refused. So is a wrong letter, unless it's a D for an O or the reverse.
 - **One D for an O, or O for a D, is put right,** unless swapping two neighbors, or changing two letters
@@ -210,8 +220,8 @@ These are proved, for every input. What they say of a deal or a score holds for 
 
 The proofs stop here:
 - A call still aborts the program if memory or stack runs out, or if C passes an impossible struct.
-- A missing or extra letter, two wrong ones that aren't both slips between D and O, or any three or more,
-  can show some other legal deal, as often as the table above says. That comes either with no warning,
+- Missing or extra letters can show some other legal deal, as often as the table above says. So can three
+  or more wrong letters, or two that aren't both slips between D and O. That comes either with no warning,
   or as if a D or an O had been put right. So `Letter 20 of the code was read as O.` doesn't prove that
   it's the deal that was meant.
 - The compiler, the claims of its standard library and the C that it generates are trusted.

@@ -33,9 +33,14 @@ pub Refusal is Shown {
 // caller needs to read only one byte more than this.
 export const max_typed_size = typed.max_size
 
+// The most letters that a code may have, counting any A in front, but not spaces and dashes. Keep
+// room for them all, since a code that's cut short can show another deal.
+export const max_code_letters = letters.max_letters
+
 // Reads a typed deal and its tricks, checks them, and returns their code.
 export fn encode(text: [u8]) -> Text fails Refusal {
   claim (fails :unreadable(_)) == not typed.is_well_formed(text)
+  claim if succeeds { result.size <= max_code_letters }
 
   // A text in the typed form gets the code or the refusal of the deal that it says.
   claim if typed.is_well_formed(text) {
@@ -196,6 +201,7 @@ export fn encode_deal(deal: Deal) -> Text fails Refusal {
   claim succeeds == is_legal(deal)
   claim if succeeds { is_code_of(result, deal.tidied()) }
   claim if succeeds { letters.is_shortest(result) }
+  claim if succeeds { result.size <= max_code_letters }
 
   // A fault in the setup comes first, then an illegal card, and then a play that stops early.
   claim if not deals.has_legal_setup(deal) {

@@ -759,6 +759,24 @@ test "a number with more in it than a deal is refused" {
   expect decode_deal(letters.write(Nat.from_u64(26).pow(95))) fails :too_long
 }
 
+test "a code may have 100 letters, counting any A in front but no hyphens" {
+  expect max_code_letters == 100
+
+  code = encode(four)
+  expect code.size == 67
+  hyphen = each("", "-")
+  longest = ("A".repeat(33) + code).char_list().map(letter => "{letter}{hyphen}").join("")
+  expect decode(longest) == decode(code)
+  expect shown_for("A{longest}") == "the code is too long to be a deal"
+}
+
+test "a code that's cut short can be another deal's right code" {
+  whole = "FOTVZYQXHOBCRCURMXLZHQMSHJHRAZFNDWBOOMCLPZAYFAPLIHRLKUHGTCDHZHZWD"
+  cut = whole[..whole.size - 4]
+  expect last_line(whole) == "Scores: +84 +84 +84 -168 -84"
+  expect last_line(cut) == "Scores: +420 +420 -1260 +420" and decode(cut).changed_letter is none
+}
+
 test "no deal needs more letters than the reader accepts" {
   // This allows every call, discard and handful, and every card of the hand at each turn.
   players: deals.PlayerCount = each(3, 4, 5)

@@ -31,6 +31,7 @@ pub fn write(take value: Nat) -> Text {
   proved require value.value() * check_prime + 1 < 26.power(max_letters)
   claim is_code_for(result, old value.value())
   claim is_shortest(result)
+  claim result.size <= max_letters
 
   var rest = value, code = List<u8>()
   put_digit(edit rest, Choice { index: 1, count: check_prime })

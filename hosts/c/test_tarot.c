@@ -137,6 +137,23 @@ static void test_memory_limit(tarot_Text typed, const char *code) {
   EXPECT(encode_within((tarot_Bytes){padded, typed.size}, 1 << 18, code) == tarot_RETURNED);
 }
 
+_Static_assert(tarot_max_code_letters == 100, "README.md gives the limit as 100 letters");
+
+// The limit that C is given is the one that decoding keeps to.
+static void test_code_limit(const char *code) {
+  uint8_t padded[tarot_max_code_letters + 1];
+  memset(padded, 'A', sizeof padded);
+  memcpy(padded + sizeof padded - strlen(code), code, strlen(code));
+
+  tarot_ReplayOrBadCode longest = tarot_decode((tarot_Bytes){padded + 1, tarot_max_code_letters});
+  EXPECT(longest.kind == tarot_ReplayOrBadCode_ok);
+  test_replay(&longest.ok);
+  tarot_drop_Replay(&longest.ok);
+
+  tarot_ReplayOrBadCode over = tarot_decode((tarot_Bytes){padded, sizeof padded});
+  EXPECT(over.kind == tarot_ReplayOrBadCode_failed && over.failed.kind == tarot_BadCode_too_long);
+}
+
 static void test_bad_input(void) {
   tarot_TextOrRefusal typo = tarot_encode(bytes("dealer: 1\ndog: \xff"));
   EXPECT(typo.kind == tarot_TextOrRefusal_failed && typo.failed.kind == tarot_Refusal_unreadable);
@@ -164,5 +181,6 @@ int main(int argc, char **argv) {
   test_memory_limit(replay.ok.typed, argv[1]);
   tarot_drop_Replay(&replay.ok);
   test_handfuls();
+  test_code_limit(argv[1]);
   test_bad_input();
 }
