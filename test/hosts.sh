@@ -56,6 +56,10 @@ answers typed "$code" "$(grep -v '^#' examples/four.txt)" ""
 answers typed "$slip" "$(grep -v '^#' examples/four.txt)" "$notice"
 answers replay "$slip" "$(echo "$notice"; dist/dealcode replay "$code")" ""
 
+# A code of nothing but Ds and Os has the most pairs of slips to rule out.
+slip=OODOOOOOODDOODDDOOODODOODOOODDOODDOOODOOODDDDOODODDDODDDODDODOODOOOOOODDOOD
+answers typed "$slip" "$(dist/dealcode typed "${slip%D}O")" "Letter 75 of the code was read as O."
+
 # Expects dealcode, with the arguments after the first, to exit with 1 and print just that message.
 refused() {
   expected=$1

@@ -45,9 +45,13 @@ static bool mends_within(uint8_t *text, size_t size, const char *code) {
   return decodes_within((tarot_Bytes){text, size}, PROMISED_MEMORY);
 }
 
+// This is one slip from a deal's code, and no pair of changes gives another, so every pair is tried.
+static const char every_pair[] = "OODOOOOOODDOODDDOOODODOODOOODDOODDOOODOOODDDDOODODDDODDDODDODOODOOOOOODDOOD";
+
 int main(void) {
   static uint8_t text[HUGE_TEXT];
   if (!mends_within(text, sizeof text, "OAHSWPOETMXTUNDVXHMMEXPBXTOVAJJOGEQLRIOLHEUTIUDHCSGTLCIPGNQCOEVB") ||
+      !mends_within(text, sizeof text, every_pair) ||
       !mends_within(text, sizeof text, "DODODODODODODODODODODODODODODODODODODODODODODODODO"
                                        "DODODODODODODODODODODODODODODODODODODODODODODODODO")) {
     fputs("trying a D for an O takes too much memory\n", stderr);
