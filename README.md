@@ -85,7 +85,8 @@ right code. No other letter is ever changed, nor more than one, and the digit 0 
 
 A D or an O isn't put right if swapping two neighbors, or changing two of the given letters between D and
 O, would also make a deal's code. A guess could show the wrong deal, so it's refused like any other typo,
-with `the code has a wrong, missing or extra letter`. Two slips are never put right.
+with `the code has a wrong, missing or extra letter`. That happens to about 1 single slip in 180.
+Two slips are never put right, and never show another deal. Three or more can still show another deal.
 
 ## The rules that are checked
 - A player follows suit, or else plays a trump. A trump has to beat those in the trick if the player
@@ -172,6 +173,8 @@ another deal:
 | A missing letter | 1 in 4,000 |
 | An extra letter | 1 in 7,000 |
 | The last 1 to 10 letters cut off | 1 in 2,600 |
+| Three slips between D and O | 1 in 3,500 |
+| Four slips between D and O | 1 in 1,400 |
 | Two wrong letters, anywhere | 1 in 2,300 |
 | Two wrong letters, six places apart | 1 in 460 |
 | Two wrong letters, three places apart | 1 in 150 |
@@ -202,7 +205,7 @@ These are proved, for every input. What they say of a deal or a score holds for 
   A swap is always refused. So is a wrong letter, unless it's a D for an O or the reverse.
 - **One D for an O, or O for a D, is put right,** unless swapping two neighbors, or changing two letters
   between D and O, would also make it a deal's code. Then it's refused as mistyped.
-- **A deal's code with two slips between D and O is always refused** as mistyped.
+- **A deal's code with two slips between D and O, and no other mistake, is always refused** as mistyped.
 - **No letter is changed without the replay saying which,** in `changed_letter` and in the first line of
   its `text`. The rest is the right code's replay. A right code has no letter changed and no line added.
 - **A code shows the same deal in any case,** and with any ASCII spaces, tabs, line breaks and hyphens.
@@ -220,8 +223,8 @@ These are proved, for every input. What they say of a deal or a score holds for 
 
 The proofs stop here:
 - A call still aborts the program if memory or stack runs out, or if C passes an impossible struct.
-- Missing or extra letters can show some other legal deal, as often as the table above says. So can three
-  or more wrong letters, or two that aren't both slips between D and O. That comes either with no warning,
+- Missing or extra letters can show some other legal deal. So can three or more wrong letters, or two that
+  aren't both slips between D and O. The table above has some rates. That comes either with no warning,
   or as if a D or an O had been put right. So `Letter 20 of the code was read as O.` doesn't prove that
   it's the deal that was meant.
 - The compiler, the claims of its standard library and the C that it generates are trusted.
