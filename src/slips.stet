@@ -94,6 +94,8 @@ proof fn two_letters_stay_apart(a: [u8], b: [u8], first: Int, second: Int) {
   gap_is_carried(a, b, first, second - first - 1)
   slip_is_never_canceled()
   prove not cancels(first_gap, second_gap, second - first)
+
+  // Up to the second wrong letter, the numbers are apart by just the sum that `cancels` tests.
   prove base_26(a[..second + 1]) - base_26(b[..second + 1])
     == first_gap * 26.power(second - first) + second_gap
 
