@@ -7,7 +7,7 @@ It reads a typed deal for three, four or five players, checks it, and numbers ea
 that were legal, so a forced card takes no space. Decoding gives back the hands, a replay and the
 deal's score. Members and their running results are left to the caller.
 
-Many codes are longer than that, and the limit is 100 letters. Any A in front counts toward the 100, and
+Many codes have more than 66 letters, and the limit is 100. Any A in front counts toward the 100, and
 spaces and dashes don't. **A code has to be kept whole.** One that's cut short by 1 to 10 letters shows
 another deal about 1 time in 2,600, and no check can tell.
 
@@ -224,9 +224,8 @@ These are proved, for every input. What they say of a deal or a score holds for 
 The proofs stop here:
 - A call still aborts the program if memory or stack runs out, or if C passes an impossible struct.
 - Missing or extra letters can show some other legal deal. So can three or more wrong letters, or two that
-  aren't both slips between D and O. The table above has some rates. That comes either with no warning,
-  or as if a D or an O had been put right. So `Letter 20 of the code was read as O.` doesn't prove that
-  it's the deal that was meant.
+  aren't both slips between D and O. That comes either with no warning, or as if a D or an O had been
+  put right. So `Letter 20 of the code was read as O.` doesn't prove that it's the deal that was meant.
 - The compiler, the claims of its standard library and the C that it generates are trusted.
 
 The rest is only tested, much of it against a plain model that plays random games:

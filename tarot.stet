@@ -287,7 +287,7 @@ spec fn is_slip_for(code: [u8], at: Int, deal: Deal) -> Bool {
     and is_code_of(slips.reread(letters.bare(code), at), deal)
 }
 
-// True if a mistake other than a single slip could have made these capitals from a deal's code.
+// True if a swap or two slips could have made these capitals, so that no letter may be put right.
 spec fn is_in_doubt(given: [u8]) -> Bool {
   is_a_swapped_code(given) or is_a_code_with_two_slips(given)
 }
