@@ -793,3 +793,58 @@ test "no deal needs more letters than the reader accepts" {
   largest = number.pack(counts.map(count => number.Choice { index: count - 1, count }))
   expect letters.write(largest).size <= letters.max_letters
 }
+
+test "only the order of the hands, and of the tricks, matters among a deal's lines" {
+  lines = (four.utf8() else panic("it's text")).lines()
+  labels = ["trick", "discard", "dog", "hand", "contract", "taker", "dealer"]
+  reordered = labels.flat_map(label => lines.filter(line => line.starts_with(label)))
+  expect encode(reordered.join("\n"))
+    == "CHLSNCJSTJNJXFEXHWEOFROMNWYPPTXMFLXBDFPKRTXZKXLFUYHLCYCGBIUSJEZISEO"
+}
+
+test "a deal with several faults is refused for the first, in the order of the game" {
+  // Each change adds a fault that comes before all those that are already there.
+  var text = five.replace("discard: 3S", "discard: 4S")
+  expect answer_to(text) == "4S was discarded, but isn't in the taker's hand or the dog"
+  text = text.replace("called: KD", "called: QD")
+  expect answer_to(text) == "the taker may not call QD"
+  text = text.replace("dog: 3D", "dog: 4D")
+  expect answer_to(text) == "4D was dealt twice"
+  text = text.replace("dealer: 5", "dealer: 6")
+  expect answer_to(text) == "there's no player 6"
+  text = text.replace("slam: yes", "slam: oui")
+  expect answer_to(text) == "line 5: this should say yes or no"
+}
+
+test "after a first lead of the Excuse, the called suit may be opened with any card" {
+  code = "HGKQCZHAKVEOWVYQQQNWLWODMHOJBMOSEFZMMLYEMWIGOHVHMREXSDLWKICGQUDHHO"
+  shown = decode(code)
+  expect shown.deal.called == samples.card("KS") and shown.deal.hands[3].has(samples.card("KS"))
+  expect shown.deal.plays[..5] == samples.pile("EX 10S NS 2S 1S")
+  expect shown.tricks[0].plays[1].player == 4
+  expect last_line(code) == "Scores: -49 -49 +98 +49 -49"
+  expect encode(shown.typed) == code
+}
+
+test "a deal with a petit sec is accepted" {
+  code = "GLWENFIJUTSEKGLTCFKNYFYNLHXFYJFXZSHZHWRXQKIHHXVDCBBXYLETHVHKOTTVVGSQ"
+  shown = decode(code)
+  expect shown.deal.hands[2].filter(card => not card.is_plain()) == samples.pile("T1")
+  expect last_line(code) == "Scores: -168 +56 +56 +56"
+  expect encode(shown.typed) == code
+}
+
+test "a taker who holds all four kings may call one, and plays alone" {
+  code = "FYVCOZPMRRSBWQVPVLGUMPDYICKTDTEZHCOURSCILGVVPXDSDPGTHKCXBZNYVOHIHKWC"
+  shown = decode(code)
+  hand = shown.deal.hands[shown.deal.taker - 1]
+  expect samples.pile("KS KH KD KC").all(king => hand.has(king))
+  expect shown.text.lines()[1] == "The taker called KD, and played alone."
+  expect last_line(code) == "Scores: +44 -176 +44 +44 +44"
+  expect encode(shown.typed) == code
+}
+
+test "a code that's too long and has a stray character is refused for whichever comes first" {
+  expect shown_for("Z".repeat(100) + "3Z") == "character 101 of the code isn't a letter from A to Z"
+  expect shown_for("Z".repeat(101) + "3") == "the code is too long to be a deal"
+}
