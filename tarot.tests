@@ -45,7 +45,7 @@ test "a legal deal gets a code, which gives it back" (seed: Int) {
   var rng = random.new(seed)
   for _ in 0..10 {
     deal = model.random_game(edit rng).deal
-    back = decode_deal(encode_deal(deal))
+    back = codes.deal_of(encode_deal(deal))
     expect Deal { ..back, hands: deal.hands, dog: deal.dog, discard: deal.discard } == deal
     expect same_cards(back.dog, deal.dog) and same_cards(back.discard, deal.discard)
     expect back.hands.size == deal.hands.size
@@ -72,7 +72,7 @@ test "a handful comes back if it's held, and is refused otherwise" (seed: Int) {
       handful = Handful { player, size }
       deal = Deal { ..bare, handfuls: [handful] }
       if model.holds(deal, handful) {
-        expect decode_deal(encode_deal(deal)) == deal.tidied()
+        expect codes.deal_of(encode_deal(deal)) == deal.tidied()
       } else {
         expect refusal_of(deal) == :bad_deal(:too_few_trumps(handful))
       }
@@ -230,7 +230,7 @@ test "a deal with a card changed is refused, or comes back as it was given" (
   }
 
   code = encode_deal(deal) catch _ { return }
-  expect decode_deal(code) == deal.tidied()
+  expect codes.deal_of(code) == deal.tidied()
 }
 
 test "a made-up code that passes the check is too long, or is a legal deal's own code" (seed: Int) {
@@ -282,7 +282,7 @@ test "a code that's copied out shows its deal, unless it has a typo" (seed: Int)
 
 // Returns the right code's replay, as it should be if the letter with this number was put right.
 fn forgiven(right: [u8], number: Int, letter: Char) -> Replay {
-  shown = replay.of(decode_deal(right))
+  shown = replay.of(codes.deal_of(right))
   line = "Letter {number} of the code was read as {letter}."
   Replay { ..shown, text: "{line}\n{shown.text}", changed_letter: number }
 }
@@ -293,7 +293,7 @@ fn look_alikes(code: [u8]) -> List<Int> {
 }
 
 // Returns the code with a slip between D and O at this position.
-fn slipped_at(code: [u8], at: Int) -> List<u8> {
+fn with_slip(code: [u8], at: Int) -> List<u8> {
   concat([code[..at], if code[at] == 'D' { "O" } else { "D" }, code[at + 1..]])
 }
 
@@ -301,7 +301,7 @@ fn slipped_at(code: [u8], at: Int) -> List<u8> {
 fn with_two_slips(code: [u8]) -> List<List<u8>> {
   places = look_alikes(code)
   places.flat_map(first => {
-    places.filter(at => at > first).map(second => slipped_at(slipped_at(code, first), second))
+    places.filter(at => at > first).map(second => with_slip(with_slip(code, first), second))
   })
 }
 
@@ -313,7 +313,7 @@ fn has_another_reading(given: [u8]) -> Bool {
   }
 
   for other in others {
-    _ = decode_deal(other) catch _ { continue }
+    _ = codes.deal_of(other) catch _ { continue }
     return true
   }
 
@@ -402,7 +402,7 @@ test "right codes that are three slips apart each show their own deal, with no a
   expect last_line(garde_contre_code) == "Scores: -1242 +414 +414 +414"
 
   code = each(garde_sans_code, garde_contre_code)
-  expect decode(code) == replay.of(decode_deal(code))
+  expect decode(code) == replay.of(codes.deal_of(code))
 }
 
 test "two slips in one deal's code are refused, though they're one slip in another's" {
@@ -438,7 +438,7 @@ test "each D or O of a code is put right, unless the slip could be a swap or two
     code = concat([zeros, encode_deal(model.random_game(edit rng).deal)])
     for at, letter in code {
       if letter is not 'D' | 'O' { continue }
-      given = slipped_at(code, at)
+      given = with_slip(code, at)
       slipped += 1
       if has_another_reading(given) {
         expect decode(copied_out(given, edit rng)) fails :mistyped
@@ -756,7 +756,7 @@ test "deals with each kind of slam, petit au bout and handful are scored as the 
 }
 
 test "a number with more in it than a deal is refused" {
-  expect decode_deal(letters.write(Nat.from_u64(26).pow(95))) fails :too_long
+  expect codes.deal_of(letters.write(Nat.from_u64(26).pow(95))) fails :too_long
 }
 
 test "a code may have 100 letters, counting any A in front but no hyphens" {

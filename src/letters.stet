@@ -29,7 +29,7 @@ pub BadCode is Shown {
 // Returns the number's code, in capitals.
 pub fn write(take value: Nat) -> Text {
   proved require value.value() * check_prime + 1 < 26.power(max_letters)
-  claim is_code_for(result, old value.value())
+  claim writes_number(result, old value.value())
   claim is_shortest(result)
   claim result.size <= max_letters
 
@@ -128,7 +128,8 @@ pub spec fn is_first_stray(code: [u8], position: Int) -> Bool {
 
 pub spec fn passes_the_check(code: [u8]) -> Bool { base_26(bare(code)) % check_prime == 1 }
 
-pub spec fn is_code_for(code: [u8], value: Int) -> Bool {
+// True if the code is a way to write this number, whether or not that's a deal's.
+pub spec fn writes_number(code: [u8], value: Int) -> Bool {
   is_readable(code) and base_26(bare(code)) == value * check_prime + 1
 }
 
