@@ -5,18 +5,18 @@ import ./model
 import ./src/deals { Handful, HandfulSize }
 import ./src/samples
 import ./src/subsets
+import ./test/helpers {
+  adding, alone_code, answer_to, copied_out, five, five_code, four, four_code, last_line,
+  refusal_of, same_cards, shown_for, slam_code, three, three_code,
+}
 
-const three: [u8] = embed "examples/three.txt"
-const four: [u8] = embed "examples/four.txt"
-const five: [u8] = embed "examples/five.txt"
 const five_replay: [u8] = embed "test/golden/five.replay"
 
 // If any of the next three tests fails, codes that were shared have changed their meaning.
-// These three codes were worked out by a separate program.
 test "the sample deals keep their codes" {
-  expect encode(three) == "DAHSWPOETMXTUNDVXHMMEXPBXTOVAJJOGEQLRIOLHEUTIUDHCSGTLCIPGNQCOEVB"
-  expect encode(four) == "CHLSNCJSTJNJXFEXHWEOFROMNWYPPTXMFLXBDFPKRTXZKXLFUYHLCYCGBIUSJEZISEO"
-  expect encode(five) == "LTUSKRTWGGXFYZKWAHMIIAKZHSUPKUEPCWCNQKJORKZPJAOTTNYDKCFIJYWGLBGZFQGRS"
+  expect encode(three) == three_code
+  expect encode(four) == four_code
+  expect encode(five) == five_code
 }
 
 test "deals with rare calls and discards keep their codes" {
@@ -35,11 +35,9 @@ test "deals with handfuls keep their codes" {
 }
 
 test "the replay is laid out for reading" {
-  shown = decode("LTUSKRTWGGXFYZKWAHMIIAKZHSUPKUEPCWCNQKJORKZPJAOTTNYDKCFIJYWGLBGZFQGRS")
+  shown = decode(five_code)
   expect shown.text.bytes == five_replay
 }
-
-fn same_cards(a: [Card], b: [Card]) -> Bool { a.size == b.size and Set.of(a) == Set.of(b) }
 
 test "a legal deal gets a code, which gives it back" (seed: Int) {
   var rng = random.new(seed)
@@ -192,11 +190,6 @@ test "at every turn, each card is accepted or refused as the model says" (seed: 
   }
 }
 
-fn refusal_of(deal: Deal) -> Refusal? {
-  _ = encode_deal(deal) catch refusal { return refusal }
-  none
-}
-
 test "a card takes just the space that its legal options need" (seed: Int) {
   var rng = random.new(seed)
   game = model.random_game(edit rng)
@@ -244,20 +237,6 @@ test "a made-up code that passes the check is too long, or is a legal deal's own
 
     expect encode(shown.typed) == code
   }
-}
-
-// Returns the code as a member might copy it out: in groups of five, and in either case.
-fn copied_out(code: [u8], edit rng: random.Rng) -> List<u8> {
-  var copied = List<u8>()
-  for group in code.chunks(5) {
-    for letter in group {
-      copied.push(if rng.below(2) == 0 { letter } else { letter.lower_ascii() })
-    }
-
-    copied.extend(["-", " ", "\r\n", "\t"][rng.below(4)])
-  }
-
-  copied
 }
 
 test "a code that's copied out shows its deal, unless it has a typo" (seed: Int) {
@@ -321,7 +300,7 @@ fn has_another_reading(given: [u8]) -> Bool {
 }
 
 test "a right code has no letter changed, and no added line" {
-  shown = decode("CHLSNCJSTJNJXFEXHWEOFROMNWYPPTXMFLXBDFPKRTXZKXLFUYHLCYCGBIUSJEZISEO")
+  shown = decode(four_code)
   expect shown.changed_letter is none
   expect shown.text.starts_with("Player 1 dealt. Player 3 took a garde.\n")
 }
@@ -471,11 +450,6 @@ test "refusals are put into words" {
   expect encode("dealer") fails :unreadable(_)
 }
 
-// Returns the text's code, or the words of its refusal.
-fn answer_to(text: [u8]) -> Text {
-  encode(text) catch refusal { refusal_message(refusal) }
-}
-
 const too_long = "the text is too long to be a deal (over 65536 bytes)"
 
 // Returns the text with a last comment that brings it to this size.
@@ -546,11 +520,6 @@ test "a text gets the same code or refusal with a word processor's spaces" (seed
   }
 }
 
-// Returns the code's replay, or the words of its refusal.
-fn shown_for(code: [u8]) -> Text {
-  decode(code).text catch problem { bad_code_message(problem) }
-}
-
 test "a code gets the same replay or refusal with a word processor's spacing" (seed: Int) {
   var rng = random.new(seed)
   code = encode_deal(model.random_game(edit rng).deal)
@@ -608,15 +577,6 @@ test "a fault in a handful comes before an illegal card" {
   expect answer_to(concat([illegal, "handful 5: single\nhandful 3: single"]))
     == "player 3 has too few trumps for a single handful"
 }
-
-// A garde sans with an announced slam, whose taker has 12 trumps and the Excuse.
-const slam_code = "JIRORNZBVVONXZVETLBRROJSHIEPUDLJMKOQISYSAJVUNZTSBJUCQWFVMIVTMTOPTFGXAMAXIH"
-
-// A petite for five, played alone. The taker has 9 trumps, and a tenth from the dog.
-const alone_code = "CDNUUGWMUEJGGHAJGUTUYDLPBZIIRMEHZAIANKAVYCGJUSXUGBZKRPXRCTREMRWIYNLDUMAK"
-
-// Returns the code or the refusal of this code's typed form, with these lines added.
-fn adding(lines: Str, code: Str) -> Text { answer_to(decode(code).typed + lines) }
 
 test "13 trumps are too few for a triple handful" {
   expect adding("handful 1: triple", slam_code)
@@ -694,8 +654,6 @@ test parts_of {
   routed_code                              => (-432, 0, 0, -200)
   adding("handful 2: triple", routed_code) => (-432, 0, -40, -200)
 }
-
-fn last_line(code: Str) -> Text { decode(code).text.lines().last() else "" }
 
 test last_line {
   encode(four)                                  => "Scores: +80 +80 -240 +80"
@@ -798,8 +756,7 @@ test "only the order of the hands, and of the tricks, matters among a deal's lin
   lines = (four.utf8() else panic("it's text")).lines()
   labels = ["trick", "discard", "dog", "hand", "contract", "taker", "dealer"]
   reordered = labels.flat_map(label => lines.filter(line => line.starts_with(label)))
-  expect encode(reordered.join("\n"))
-    == "CHLSNCJSTJNJXFEXHWEOFROMNWYPPTXMFLXBDFPKRTXZKXLFUYHLCYCGBIUSJEZISEO"
+  expect encode(reordered.join("\n")) == four_code
 }
 
 test "a deal with several faults is refused for the first, in the order of the game" {
