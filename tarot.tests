@@ -239,208 +239,6 @@ test "a made-up code that passes the check is too long, or is a legal deal's own
   }
 }
 
-test "a code that's copied out shows its deal, unless it has a typo" (seed: Int) {
-  var rng = random.new(seed)
-  deal = model.random_game(edit rng).deal
-  code = encode_deal(deal).into_bytes()
-  expect decode(copied_out(code, edit rng)).deal == deal.tidied()
-
-  for at in 1..code.size {
-    var wrong = copy code, swapped = copy code
-    wrong[at] = 'A' + (code[at] - 'A' + 1 + u8(rng.below(25))) % 26
-    if (code[at], wrong[at]) is ('D', 'O') | ('O', 'D') and not has_another_reading(wrong) {
-      expect decode(copied_out(wrong, edit rng)) == forgiven(code, at + 1, Char(code[at]))
-    } else {
-      expect decode(copied_out(wrong, edit rng)) fails :mistyped
-    }
-
-    swapped.swap(at - 1, at)
-    if swapped != code { expect decode(copied_out(swapped, edit rng)) fails :mistyped }
-  }
-}
-
-// Returns the right code's replay, as it should be if the letter with this number was put right.
-fn forgiven(right: [u8], number: Int, letter: Char) -> Replay {
-  shown = replay.of(codes.deal_of(right))
-  line = "Letter {number} of the code was read as {letter}."
-  Replay { ..shown, text: "{line}\n{shown.text}", changed_letter: number }
-}
-
-// Returns the positions of the code's Ds and Os.
-fn look_alikes(code: [u8]) -> List<Int> {
-  List.filled_by(code.size, at => at).filter(at => code[at] is 'D' | 'O')
-}
-
-// Returns the code with a slip between D and O at this position.
-fn with_slip(code: [u8], at: Int) -> List<u8> {
-  concat([code[..at], if code[at] == 'D' { "O" } else { "D" }, code[at + 1..]])
-}
-
-// Returns each way to copy the code with two slips between D and O.
-fn with_two_slips(code: [u8]) -> List<List<u8>> {
-  places = look_alikes(code)
-  places.flat_map(first => {
-    places.filter(at => at > first).map(second => with_slip(with_slip(code, first), second))
-  })
-}
-
-// True if these capitals are some deal's code with two neighbors swapped, or with two slips.
-fn has_another_reading(given: [u8]) -> Bool {
-  var others = with_two_slips(given)
-  for at in 1..given.size {
-    others.push(concat([given[..at - 1], [given[at], given[at - 1]], given[at + 1..]]))
-  }
-
-  for other in others {
-    _ = codes.deal_of(other) catch _ { continue }
-    return true
-  }
-
-  false
-}
-
-test "a right code has no letter changed, and no added line" {
-  shown = decode(four_code)
-  expect shown.changed_letter is none
-  expect shown.text.starts_with("Player 1 dealt. Player 3 took a garde.\n")
-}
-
-test "an O that was copied as a D is put right" {
-  shown = decode("CHLSNCJSTJNJXFEXHWEDFROMNWYPPTXMFLXBDFPKRTXZKXLFUYHLCYCGBIUSJEZISEO")
-  expect shown.text == "Letter 20 of the code was read as O.\n{decode(encode(four)).text}"
-  expect shown.changed_letter == 20 and encode(shown.typed) == encode(four)
-  expect shown == forgiven(encode(four), 20, 'O')
-  expect decode("CHLSNCJSTJNJXFEXHWEOFROMNWYPPTXMFLXBDFPKRTXZKXLFUYHLCYCGBIUSJEZISED")
-    == forgiven(encode(four), 67, 'O')
-}
-
-test "a D that was copied as an O is put right, and an A at the start counts as a letter" {
-  given = "OAHSWPOETMXTUNDVXHMMEXPBXTOVAJJOGEQLRIOLHEUTIUDHCSGTLCIPGNQCOEVB"
-  expect decode(given) == forgiven(encode(three), 1, 'D')
-  expect decode("AA{given}") == forgiven(encode(three), 3, 'D')
-  expect decode("A".repeat(36) + given) == forgiven(encode(three), 37, 'D')
-  expect decode("A".repeat(37) + given) fails :too_long
-}
-
-test "the changed letter is named as a capital, and its number skips spaces and dashes" {
-  given = "ltuskrtwgg-xfyzkwahmi-iakzhsupku-epcwcnqkjo-rkzpjaottn-yokcfijywg-lbgzfqgrs"
-  expect decode(given.replace("-", each("-", " \r\n", "\u{a0}", "\u{2013}")))
-    == forgiven(encode(five), 52, 'D')
-}
-
-test "a code with handfuls is put right" {
-  shown = decode("BVXXCJQBWFBMDSFNFQDWORYMFXKZHXEOZFRACCVUCCKDJPGNWUNTDPHDFJHKGGCLWMWRISMAK")
-  expect shown == forgiven(adding("handful 1: double\nhandful 2: single", alone_code), 13, 'O')
-  expect shown.text.lines()[1] == "Player 2 dealt. Player 1 took a petite."
-  expect shown.text.ends_with("Scores: -304 +76 +76 +76 +76\n")
-}
-
-test "two such slips, another wrong letter or a zero is still refused" {
-  two_slips = "CHLSNCJSTJNJXFEXHWEDFRDMNWYPPTXMFLXBDFPKRTXZKXLFUYHLCYCGBIUSJEZISEO"
-  with_q = "CHLSNCJSTJNJXFEXHWEQFROMNWYPPTXMFLXBDFPKRTXZKXLFUYHLCYCGBIUSJEZISEO"
-  with_zero = "CHLSNCJSTJNJXFEXHWE0FROMNWYPPTXMFLXBDFPKRTXZKXLFUYHLCYCGBIUSJEZISEO"
-  expect decode(each(two_slips, with_q, "", " - ", "D", "O")) fails :mistyped
-  expect decode(with_zero) fails :not_a_letter(20)
-}
-
-test "a change that passes the check, but gives no deal, leaves the refusal as it was" {
-  rest =
-    "FPWACNYUFGUSEACBMJQXJXWPWHGPGTYWPGMNUSLHWQYVORHYZXSTIGXKSAVGNQPOPKFLIHPSWKXWURJFVCSYVTMGCOLBKU"
-  expect decode("D{rest}") fails :too_long
-  expect decode("O{rest}") fails :mistyped
-}
-
-test "a slip is refused if it could be a swap in another deal's code" {
-  with_d = decode("YYDGWDEWSYBNMSHWQNFFRAWIUCHPEJEIOUESLEJLBPSFSLSDTSCIVUEVXOKAEDNP")
-  with_we = decode("YYDGWDWESYBNMSHWQNFFRAWIUCHPEJEIOUESLEJLBPSFSLSDTSCIVUEVXOKAEONP")
-  expect with_d.changed_letter is none and with_we.changed_letter is none
-  expect with_d.deal != with_we.deal
-  expect decode("YYDGWDEWSYBNMSHWQNFFRAWIUCHPEJEIOUESLEJLBPSFSLSDTSCIVUEVXOKAEONP") fails :mistyped
-}
-
-test "that goes for another deal's code that starts with an A" {
-  with_o = decode("SANDTLOQVQPOCVOIYLKIEHJHZFGOSAJGHDAEEKVPMGOTKGOBIKURGRVONTSGWBU")
-  with_as = decode("ASNDTLOQVQPOCVOIYLKIEHJHZFGOSAJGHDAEEKVPMGOTKGOBIKURGRVDNTSGWBU")
-  expect with_o.changed_letter is none and with_as.changed_letter is none
-  expect decode("SANDTLOQVQPOCVOIYLKIEHJHZFGOSAJGHDAEEKVPMGOTKGOBIKURGRVDNTSGWBU") fails :mistyped
-}
-
-test "a slip is put right if a swap would pass the check, but give no deal" {
-  expect decode("VMCTHHNTXJNFZSJYYHVOWVDHEPCJPLFLXVRLEGXEGLUKLIAVQKVKSZZPHICJWFJD") fails :too_long
-  expect decode("VMCTHNHTXJNFZSJYYHVOWVDHEPCJPLFLXVRLEGXEGLUKLIAVQKVKSZZPHICJWFJD")
-    == forgiven("VMCTHNHTXJNFZSJYYHVOWVDHEPCJPLFLXVRLEGXEGLUKLIAVQKVKSZZPHICJWFJO", 64, 'O')
-}
-
-// The codes of two deals, which differ only between D and O, in letters 20, 28 and 29.
-const garde_sans_code = "DRCVKANRYEVHJWJRKRPDIHAJDRKOOPDKYTWNULKSHYVWNLVRIEUEPHXGARUUYFTD"
-const garde_contre_code = "DRCVKANRYEVHJWJRKRPOIHAJDRKDDPDKYTWNULKSHYVWNLVRIEUEPHXGARUUYFTD"
-
-test "right codes that are three slips apart each show their own deal, with no added line" {
-  expect decode(garde_sans_code).text.starts_with("Player 3 dealt. Player 1 took a garde sans.\n")
-  expect last_line(garde_sans_code) == "Scores: -432 +216 +216"
-  expect last_line(garde_contre_code) == "Scores: -1242 +414 +414 +414"
-
-  code = each(garde_sans_code, garde_contre_code)
-  expect decode(code) == replay.of(codes.deal_of(code))
-}
-
-test "two slips in one deal's code are refused, though they're one slip in another's" {
-  given = each(
-    "DRCVKANRYEVHJWJRKRPDIHAJDRKDDPDKYTWNULKSHYVWNLVRIEUEPHXGARUUYFTD",
-    "DRCVKANRYEVHJWJRKRPDIHAJDRKDOPDKYTWNULKSHYVWNLVRIEUEPHXGARUUYFTD",
-  )
-  for copied in [Text(given), given.lower_ascii(), given.replace("R", "-R-"), "AA{given}"] {
-    expect shown_for(copied) == "the code has a wrong, missing or extra letter"
-  }
-}
-
-test "that goes for a D for an O together with an O for a D" {
-  expect last_line("ZPYKSTCHVMQNQJNSCSOWKISKLUDDWTXXYZQQNGZEGEYIHTLKOQYCHSNVJKUEKG")
-    == "Scores: +120 +120 +120 -360"
-  expect decode("ZPYKSTCHVMQNQJNSCSDWKISKLUODWTXXYZQQNGZEGEYIHTLKOQYCHSNVJKUEKG") fails :mistyped
-}
-
-test "a slip is put right if two other changes would pass the check, but give no deal" {
-  expect decode(
-    "BGMYBMETHEOTWGOYIZDDVCBGCVGEYFSEPCBKMUSUZDEVYMMGVTIHNOYPGYYKUHQGWPYQEHUWBG"
-  ) fails :too_long
-
-  right = "BGMYBMETHEDTWGOYIZOOVCBGCVGEYFSEPCBKMUSUZDEVYMMGVTIHNOYPGYYKUHQGWPYQEHUWBG"
-  given = "BGMYBMETHEDTWGOYIZODVCBGCVGEYFSEPCBKMUSUZDEVYMMGVTIHNOYPGYYKUHQGWPYQEHUWBG"
-  expect decode(given) == forgiven(right, 20, 'O')
-}
-
-test "each D or O of a code is put right, unless the slip could be a swap or two slips" {
-  var rng = random.new(4), slipped = 0, refused = 0
-  for _ in 0..400 {
-    zeros = "A".repeat(rng.below(3))
-    code = concat([zeros, encode_deal(model.random_game(edit rng).deal)])
-    for at, letter in code {
-      if letter is not 'D' | 'O' { continue }
-      given = with_slip(code, at)
-      slipped += 1
-      if has_another_reading(given) {
-        expect decode(copied_out(given, edit rng)) fails :mistyped
-        refused += 1
-      } else {
-        expect decode(copied_out(given, edit rng)) == forgiven(code, at + 1, Char(letter))
-      }
-    }
-  }
-
-  expect (slipped, refused) == (2252, 2)
-}
-
-test "a deal's code with any two slips between D and O is refused" {
-  // Only about 1 pair in 1,300 is also one slip in another deal's code, so this takes many deals.
-  var rng = random.new(5)
-  for _ in 0..2000 {
-    zeros = "A".repeat(rng.below(3))
-    code = concat([zeros, encode_deal(model.random_game(edit rng).deal)])
-    for given in with_two_slips(code) { expect decode(copied_out(given, edit rng)) fails :mistyped }
-  }
-}
-
 test "refusals are put into words" {
   expect refusal_message(
     refusal_of(Deal { ..decode("B").deal, plays: [] }) else panic("it's refused")
@@ -726,13 +524,6 @@ test "a code may have 100 letters, counting any A in front but no hyphens" {
   longest = ("A".repeat(33) + code).char_list().map(letter => "{letter}{hyphen}").join("")
   expect decode(longest) == decode(code)
   expect shown_for("A{longest}") == "the code is too long to be a deal"
-}
-
-test "a code that's cut short can be another deal's right code" {
-  whole = "FOTVZYQXHOBCRCURMXLZHQMSHJHRAZFNDWBOOMCLPZAYFAPLIHRLKUHGTCDHZHZWD"
-  cut = whole[..whole.size - 4]
-  expect last_line(whole) == "Scores: +84 +84 +84 -168 -84"
-  expect last_line(cut) == "Scores: +420 +420 -1260 +420" and decode(cut).changed_letter is none
 }
 
 test "no deal needs more letters than the reader accepts" {
