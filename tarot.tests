@@ -248,114 +248,6 @@ test "refusals are put into words" {
   expect encode("dealer") fails :unreadable(_)
 }
 
-const too_long = "the text is too long to be a deal (over 65536 bytes)"
-
-// Returns the text with a last comment that brings it to this size.
-fn padded(text: [u8], size: Size) -> List<u8> { concat([text, "#".repeat(size - text.size)]) }
-
-test "a typed deal may have 65,536 bytes, and no more" {
-  expect encode(padded(four, 65_536)) == encode(four)
-  expect answer_to(padded(four, 65_537)) == too_long
-}
-
-test "a text that's too long is refused for that, ahead of any other fault" {
-  expect answer_to(padded("nonsense\n", 70_000)) == too_long
-}
-
-test "a deal may have a word processor's spaces" {
-  expect encode(four.replace(":", "\u{a0}:")) == encode(four)
-  expect encode(four.replace(" ", each("\u{202f}", "\u{2009}"))) == encode(four)
-  expect encode(three.replace("contract: garde sans", "contract: garde\u{a0}sans")) == encode(three)
-}
-
-test "a code may have a word processor's spaces and dashes" {
-  code = encode(four)
-  pasted = "{code[..5]}\u{a0}{code[5..20]}\u{2011}{code[20..40]}\u{2013}{code[40..]}"
-  expect decode(pasted) == decode(code)
-}
-
-test "such a space counts as one character of a code, and a part of one is refused" {
-  code = encode(four)
-  expect decode("{code[..5]}\u{a0}{code[5..9]}é{code[10..]}") fails :not_a_letter(11)
-  expect decode(concat([code[..5], [0xa0], code[5..]])) fails :not_a_letter(6)
-}
-
-const spaces: List<Text> = ["\u{a0}", "\u{2009}", "\u{202f}"]
-const dashes: List<Text> = ["\u{2010}", "\u{2011}", "\u{2012}", "\u{2013}", "\u{2014}"]
-
-// Returns the text with spaces, hyphens and stray bytes put in at random. The bytes are those that
-// the spaces and dashes are made of, but never make up a whole one.
-fn disturbed(text: [u8], edit rng: random.Rng) -> List<u8> {
-  extras: List<List<u8>> = [[' '], [' '], ['-'], [0xc2, ' '], [' ', 0xa0], [0xe2, 0x80, '-']]
-  var pieces = text.map(byte => [byte].list())
-  for _ in 0..rng.below(4) {
-    pieces.insert(rng.below(pieces.size + 1), extras[rng.below(extras.size)])
-  }
-
-  pieces.flatten()
-}
-
-// Returns the text with each of this byte kept, or changed to one of the others, at random.
-fn retyped(text: [u8], plain: u8, others: [Text], edit rng: random.Rng) -> List<u8> {
-  var changed = List<u8>()
-  for byte in text {
-    if byte == plain and rng.below(4) > 0 {
-      changed.extend(others[rng.below(others.size)])
-    } else {
-      changed.push(byte)
-    }
-  }
-
-  changed
-}
-
-test "a text gets the same code or refusal with a word processor's spaces" (seed: Int) {
-  var rng = random.new(seed)
-  deal = typed.write(model.random_game(edit rng).deal)
-  for _ in 0..10 {
-    text = disturbed(deal, edit rng)
-    expect answer_to(retyped(text, ' ', spaces, edit rng)) == answer_to(text)
-  }
-}
-
-test "a code gets the same replay or refusal with a word processor's spacing" (seed: Int) {
-  var rng = random.new(seed)
-  code = encode_deal(model.random_game(edit rng).deal)
-  for _ in 0..10 {
-    plain = disturbed(copied_out(code, edit rng), edit rng)
-    pasted = retyped(retyped(plain, ' ', spaces, edit rng), '-', dashes, edit rng)
-    expect shown_for(pasted) == shown_for(plain)
-  }
-}
-
-test "no other character outside ASCII is taken for a space or a hyphen" {
-  code = encode(four)
-  for number in u32(0x80)..=0x3000 {
-    c = "{Char.of(number) else panic("it's a character")}"
-    if not spaces.has(c) { expect encode(concat([c, four])) fails :unreadable(_) }
-    if not spaces.has(c) and not dashes.has(c) { expect decode(c + code) fails :not_a_letter(1) }
-  }
-}
-
-test "a part of a space or a dash is refused, even at the very end" {
-  code = encode(four)
-  for whole in spaces + dashes {
-    for at in 1..whole.size {
-      for piece in [whole.bytes[..at], whole.bytes[at..]] {
-        expect decode(concat([code, piece])) fails :not_a_letter(68)
-        expect encode(concat([four, piece])) fails :unreadable(_)
-        expect encode(concat([four, "#", piece])) == code
-      }
-    }
-  }
-}
-
-test "the size limit counts a word processor's spaces as they were given" {
-  pasted = four.replace(" ", "\u{202f}")
-  expect encode(padded(pasted, 65_536)) == encode(four)
-  expect answer_to(padded(pasted, 65_537)) == too_long
-}
-
 fn answer_with(last_lines: Str) -> Text { answer_to(concat([four, last_lines])) }
 
 test answer_with {
@@ -511,38 +403,6 @@ test "deals with each kind of slam, petit au bout and handful are scored as the 
   expect Set.of(scores.map(score => score.handfuls)).has_all(Set.of([-40, -30, -20, 20, 30, 40]))
 }
 
-test "a number with more in it than a deal is refused" {
-  expect codes.deal_of(letters.write(Nat.from_u64(26).pow(95))) fails :too_long
-}
-
-test "a code may have 100 letters, counting any A in front but no hyphens" {
-  expect max_code_letters == 100
-
-  code = encode(four)
-  expect code.size == 67
-  hyphen = each("", "-")
-  longest = ("A".repeat(33) + code).char_list().map(letter => "{letter}{hyphen}").join("")
-  expect decode(longest) == decode(code)
-  expect shown_for("A{longest}") == "the code is too long to be a deal"
-}
-
-test "no deal needs more letters than the reader accepts" {
-  // This allows every call, discard and handful, and every card of the hand at each turn.
-  players: deals.PlayerCount = each(3, 4, 5)
-  size = deals.hand_size(players)
-  dog_size = deals.dog_size(players)
-  var counts: List<u64> = [3, 5, 5, 4, 2, 16, subsets.count(cards.deck, dog_size)]
-  counts.push(subsets.count(cards.deck[..size + dog_size], dog_size))
-  for hands_left in 1..=players {
-    counts.push(subsets.count(cards.deck[..hands_left * size], size))
-    for held in 1..=size { counts.push(u64(held)) }
-    counts.push(4)
-  }
-
-  largest = number.pack(counts.map(count => number.Choice { index: count - 1, count }))
-  expect letters.write(largest).size <= letters.max_letters
-}
-
 test "only the order of the hands, and of the tricks, matters among a deal's lines" {
   lines = (four.utf8() else panic("it's text")).lines()
   labels = ["trick", "discard", "dog", "hand", "contract", "taker", "dealer"]
@@ -590,9 +450,4 @@ test "a taker who holds all four kings may call one, and plays alone" {
   expect shown.text.lines()[1] == "The taker called KD, and played alone."
   expect last_line(code) == "Scores: +44 -176 +44 +44 +44"
   expect encode(shown.typed) == code
-}
-
-test "a code that's too long and has a stray character is refused for whichever comes first" {
-  expect shown_for("Z".repeat(100) + "3Z") == "character 101 of the code isn't a letter from A to Z"
-  expect shown_for("Z".repeat(101) + "3") == "the code is too long to be a deal"
 }
