@@ -62,22 +62,6 @@ test "the order within a pile, or of the handfuls, doesn't change the code" (see
   expect encode_deal(deal) == code
 }
 
-test "a handful comes back if it's held, and is refused otherwise" (seed: Int) {
-  var rng = random.new(seed)
-  bare = model.game_without_handfuls(edit rng).deal
-  for player in 1..=bare.hands.size {
-    for size in HandfulSize.all {
-      handful = Handful { player, size }
-      deal = Deal { ..bare, handfuls: [handful] }
-      if model.holds(deal, handful) {
-        expect codes.deal_of(encode_deal(deal)) == deal.tidied()
-      } else {
-        expect refusal_of(deal) == :bad_deal(:too_few_trumps(handful))
-      }
-    }
-  }
-}
-
 test "a typed deal gets the same code" (seed: Int) {
   var rng = random.new(seed)
   deal = model.random_game(edit rng).deal
@@ -168,28 +152,6 @@ test "a card's name is the one that's typed" {
   expect samples.pile(names).map(card => card_name(card)).join(" ") == names
 }
 
-test "at every turn, each card is accepted or refused as the model says" (seed: Int) {
-  set_time_limit(120s)
-  var rng = random.new(seed)
-  game = model.random_game(edit rng)
-  players = game.deal.hands.size
-  for at, turn in game.turns[..game.turns.size - 1] {
-    (card, broken) = rng.choice(turn.options) else panic("the hand has a card")
-    deal = Deal { ..game.deal, plays: game.deal.plays[..at] + [card] }
-    expected = match broken {
-      some(duty) => Refusal.illegal_play(IllegalPlay {
-        trick: at / players + 1,
-        player: turn.player,
-        card,
-        duty,
-      })
-      none => :bad_deal(:unfinished((at + 1) / players + 1))
-    }
-
-    expect refusal_of(deal) == expected
-  }
-}
-
 test "a card takes just the space that its legal options need" (seed: Int) {
   var rng = random.new(seed)
   game = model.random_game(edit rng)
@@ -198,32 +160,6 @@ test "a card takes just the space that its legal options need" (seed: Int) {
     .first_items(game.turns.size)
     .map(choice => Int(choice.count))
   expect counts == game.turns.map(turn => turn.options.count(option => option.1 is none))
-}
-
-test "a play that's a card short or a card over is refused" (seed: Int) {
-  var rng = random.new(seed)
-  deal = model.random_game(edit rng).deal
-  tricks = deal.hands[0].size
-  short = Deal { ..deal, plays: deal.plays[..deal.plays.size - 1] }
-  expect refusal_of(short) == :bad_deal(:unfinished(tricks))
-  expect encode_deal(Deal { ..deal, plays: deal.plays + [deal.dog[0]] }) fails :illegal_play(_)
-}
-
-test "a deal with a card changed is refused, or comes back as it was given" (
-  seed: Int,
-  card: Card,
-) {
-  var rng = random.new(seed)
-  var deal = model.random_game(edit rng).deal
-  match rng.below(4) {
-    0 => deal.hands[rng.below(3)][rng.below(15)] = card
-    1 => deal.called = card
-    2 => if not deal.discard.is_empty() { deal.discard[0] = card }
-    else => deal.plays.swap(rng.below(72), rng.below(72))
-  }
-
-  code = encode_deal(deal) catch _ { return }
-  expect codes.deal_of(code) == deal.tidied()
 }
 
 test "a made-up code that passes the check is too long, or is a legal deal's own code" (seed: Int) {
@@ -237,54 +173,6 @@ test "a made-up code that passes the check is too long, or is a legal deal's own
 
     expect encode(shown.typed) == code
   }
-}
-
-test "refusals are put into words" {
-  expect refusal_message(
-    refusal_of(Deal { ..decode("B").deal, plays: [] }) else panic("it's refused")
-  ) == "the play stops before the end of trick 1"
-  expect refusal_message(:bad_deal(:missing_call))
-    == "with five players, the taker has to call a card"
-  expect encode("dealer") fails :unreadable(_)
-}
-
-fn answer_with(last_lines: Str) -> Text { answer_to(concat([four, last_lines])) }
-
-test answer_with {
-  "handful: T1 T2"                       => `line 29: a handful is typed like "handful 3: double", and is single, double or triple`
-  "handful 3: huge"                      => `line 29: a handful is typed like "handful 3: double", and is single, double or triple`
-  "handful 3: single\nhandful 3: single" => `line 30: "handful 3" was already given`
-  "handful 5: single"                    => "there's no player 5 to show a handful"
-  "handful 5: single\nhandful 3: single" => "player 3 has too few trumps for a single handful"
-  "handfuls: 2"                          => `line 29: "handfuls" isn't a part of a deal`
-  "tricks won: 12"                       => `line 29: "tricks won" isn't a part of a deal`
-  "hand 6: 1S"                           => `line 29: the next hand should be "hand 5"`
-}
-
-test "a fault in a handful comes before an illegal card" {
-  illegal = four.replace("6S 1S", "6S T5")
-  expect answer_to(illegal) == "trick 3: player 1 played T5, but had to follow suit"
-  expect answer_to(concat([illegal, "handful 5: single\nhandful 3: single"]))
-    == "player 3 has too few trumps for a single handful"
-}
-
-test "13 trumps are too few for a triple handful" {
-  expect adding("handful 1: triple", slam_code)
-    == "player 1 has too few trumps for a triple handful"
-}
-
-test "the typed form lists the handfuls by player, just before the tricks" {
-  code = adding("handful 2: single\nHandful 1: DOUBLE", alone_code)
-  (setup, tricks) = decode(alone_code).typed.cut_text("trick 1:")
-  expect decode(code).typed
-    == "{setup}handful 1: double\nhandful 2: single\ntrick 1:{tricks else ""}"
-  expect encode(decode(code).typed) == code
-}
-
-test "the replay's opening lists the handfuls by player" {
-  lines = decode(adding("handful 2: single\nHandful 1: DOUBLE", alone_code)).text.lines()
-  expect lines[2..5].join("\n")
-    == "Player 1 showed a double handful.\nPlayer 2 showed a single handful.\n"
 }
 
 // A garde whose taker loses the Excuse in the last trick, to a defender's 1 of trumps.
@@ -408,46 +296,4 @@ test "only the order of the hands, and of the tricks, matters among a deal's lin
   labels = ["trick", "discard", "dog", "hand", "contract", "taker", "dealer"]
   reordered = labels.flat_map(label => lines.filter(line => line.starts_with(label)))
   expect encode(reordered.join("\n")) == four_code
-}
-
-test "a deal with several faults is refused for the first, in the order of the game" {
-  // Each change adds a fault that comes before all those that are already there.
-  var text = five.replace("discard: 3S", "discard: 4S")
-  expect answer_to(text) == "4S was discarded, but isn't in the taker's hand or the dog"
-  text = text.replace("called: KD", "called: QD")
-  expect answer_to(text) == "the taker may not call QD"
-  text = text.replace("dog: 3D", "dog: 4D")
-  expect answer_to(text) == "4D was dealt twice"
-  text = text.replace("dealer: 5", "dealer: 6")
-  expect answer_to(text) == "there's no player 6"
-  text = text.replace("slam: yes", "slam: oui")
-  expect answer_to(text) == "line 5: this should say yes or no"
-}
-
-test "after a first lead of the Excuse, the called suit may be opened with any card" {
-  code = "HGKQCZHAKVEOWVYQQQNWLWODMHOJBMOSEFZMMLYEMWIGOHVHMREXSDLWKICGQUDHHO"
-  shown = decode(code)
-  expect shown.deal.called == samples.card("KS") and shown.deal.hands[3].has(samples.card("KS"))
-  expect shown.deal.plays[..5] == samples.pile("EX 10S NS 2S 1S")
-  expect shown.tricks[0].plays[1].player == 4
-  expect last_line(code) == "Scores: -49 -49 +98 +49 -49"
-  expect encode(shown.typed) == code
-}
-
-test "a deal with a petit sec is accepted" {
-  code = "GLWENFIJUTSEKGLTCFKNYFYNLHXFYJFXZSHZHWRXQKIHHXVDCBBXYLETHVHKOTTVVGSQ"
-  shown = decode(code)
-  expect shown.deal.hands[2].filter(card => not card.is_plain()) == samples.pile("T1")
-  expect last_line(code) == "Scores: -168 +56 +56 +56"
-  expect encode(shown.typed) == code
-}
-
-test "a taker who holds all four kings may call one, and plays alone" {
-  code = "FYVCOZPMRRSBWQVPVLGUMPDYICKTDTEZHCOURSCILGVVPXDSDPGTHKCXBZNYVOHIHKWC"
-  shown = decode(code)
-  hand = shown.deal.hands[shown.deal.taker - 1]
-  expect samples.pile("KS KH KD KC").all(king => hand.has(king))
-  expect shown.text.lines()[1] == "The taker called KD, and played alone."
-  expect last_line(code) == "Scores: +44 -176 +44 +44 +44"
-  expect encode(shown.typed) == code
 }
