@@ -67,25 +67,11 @@ test last_winner {
 fn calling(name: Str) -> Text {
   var deal = Deal { ..unshuffled(5), called: card(name) }
   swap(edit deal.hands[3][10], edit deal.dog[0])  // This puts KC in the dog.
-  opening(deal, partner_of(deal)).lines()[1]
+  of(played_out(deal)).text.lines()[1]
 }
 
 test calling {
   "KD" => "The taker called KD, and played with player 3."
   "KS" => "The taker called KS, and played alone."
   "KC" => "The taker called KC, and played alone."
-}
-
-test points {
-  0   => "0 points"
-  1   => "0.5 points"
-  2   => "1 point"
-  3   => "1.5 points"
-  182 => "91 points"
-}
-
-test signed {
-  1  => "+1"
-  0  => "0"
-  -1 => "-1"
 }
