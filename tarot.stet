@@ -18,8 +18,10 @@ import ./src/number
 import ./src/play { IllegalPlay, Table }
 import ./src/replay { Replay }
 import ./src/scoring
+import ./src/sides
 import ./src/slips { is_in_doubt, is_slip_for }
 import ./src/spacing
+import ./src/tricks
 import ./src/typed { Typo }
 
 // Why a deal was given no code.
@@ -96,11 +98,11 @@ export fn decode(code: [u8]) -> Replay fails BadCode {
 
   // Not even a made-up code shows an illegal deal, or a handful that couldn't be held.
   claim if succeeds { is_legal(result.deal) }
-  claim if succeeds { replay.retells(result.tricks, result.deal) }
+  claim if succeeds { tricks.retells(result.tricks, result.deal) }
 
   // The score rests on the partner and the winners.
-  claim if succeeds { replay.names_the_partner(result.partner, result.deal) }
-  claim if succeeds { replay.names_the_winners(result.tricks, result.deal) }
+  claim if succeeds { sides.names_the_partner(result.partner, result.deal) }
+  claim if succeeds { tricks.names_the_winners(result.tricks, result.deal) }
   claim if succeeds {
     scoring.is_score_of(result.score, result.tricks, result.deal)
   }

@@ -2,8 +2,8 @@
 
 import ./cards { Card }
 import ./deals { Contract, Deal }
-import ./replay { Play, Trick }
 import ./scoring { Score }
+import ./tricks { Play, Trick }
 
 // Returns the hands, the play and the score, for a person to read.
 pub fn text_of(deal: Deal, partner: Int?, tricks: [Trick], score: Score) -> Text {

@@ -1,4 +1,7 @@
+import ./cards { Card }
+import ./play { Table }
 import ./samples { card, pile, unshuffled }
+import ./tricks { Play }
 
 // Plays the deal out with each player's first legal card, which keeps the Excuse for last.
 fn played_out(take deal: Deal) -> Deal {
@@ -46,22 +49,6 @@ test "the Excuse wins the last trick of a slam that the taker and the partner sh
   tricks = of(played_out(deal)).tricks
   expect tricks[14].plays[0].card == card("EX")
   expect tricks.map(trick => trick.winner) == [1] + List.filled(14, 5)
-}
-
-// Returns two tricks, of which player 2 wins the second before the Excuse is awarded.
-fn last_winner(first_winner: Int, lead: Str, partner: Int?) -> Int {
-  plays = [Play { player: 1, card: card(lead), was_forced: true }]
-  var tricks = [Trick { plays, winner: first_winner }, Trick { plays, winner: 2 }]
-  award_excuse(edit tricks, 1, partner)
-  tricks[1].winner
-}
-
-test last_winner {
-  1, "EX", none => 1
-  1, "2S", none => 2
-  3, "EX", none => 2
-  3, "EX", 3    => 1
-  4, "EX", 3    => 2
 }
 
 fn calling(name: Str) -> Text {

@@ -6,7 +6,8 @@ import ./cards { Card }
 import ./deals { Deal }
 import ./piles
 import ./play
-import ./replay { Play, Trick }
+import ./sides { Side, Sides, are_sides_of, is_with_taker }
+import ./tricks { Play, Trick, retells }
 
 // The taker's side includes any partner.
 pub data Score {
@@ -30,26 +31,13 @@ pub data Score {
   players: List<Int>,
 }
 
-// The deal's value is seen from the taker's side, so what the defenders gain counts against it.
-table Side  | sign: Int {
-  takers    | 1
-  defenders | -1
-}
-
-data Sides { taker: Int, partner: Int? }
-
-fn Sides.of(self, player: Int) -> Side {
-  if player == @taker or player == @partner { :takers } else { :defenders }
-}
-
-pub fn of(deal: Deal, partner: Int?, tricks: [Trick]) -> Score {
+pub fn of(deal: Deal, sides: Sides, tricks: [Trick]) -> Score {
   require deal.is_seated(), tricks.size >= 2
-  proved require deal.is_complete() and replay.retells(tricks, deal)
-  proved require replay.names_the_partner(partner, deal)
+  proved require deal.is_complete() and retells(tricks, deal)
+  proved require are_sides_of(sides, deal) and sides.taker == deal.taker
   claim is_score_of(result, tricks, deal)
   claim result.taker_half_points >= 0 and result.defense_half_points >= 0
 
-  sides = Sides { taker: deal.taker, partner }
   taken = takings_of(:takers, sides, deal, tricks)
   target = target_for(taken.oudlers)
   is_made = taken.half_points >= 2 * target
@@ -90,7 +78,7 @@ table target_for(oudlers: Int) -> Int {
 data Takings { half_points: Int = 0, oudlers: Int = 0 }
 
 fn takings_of(side: Side, sides: Sides, deal: Deal, tricks: [Trick]) -> Takings {
-  proved require are_sides_of(sides, deal) and deal.is_complete() and replay.retells(tricks, deal)
+  proved require are_sides_of(sides, deal) and deal.is_complete() and retells(tricks, deal)
   claim result.half_points == half_points_for(side == :takers, tricks, deal)
   claim result.oudlers == oudlers_for(side == :takers, tricks, deal)
   claim result.could_be_from(6 + 5 * 24)

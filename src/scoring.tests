@@ -1,4 +1,3 @@
-import ./replay { Play }
 import ./samples { pile }
 
 // Player 1 takes alone, and leads to the trick.

@@ -6,7 +6,7 @@ pub proof fn points_total_91(score: Score, tricks: [Trick], deal: Deal) {
   require deals.has_legal_setup(deal),
     deal.is_complete(),
     play.are_legal(play.Table(deal), deal.plays)
-  require replay.retells(tricks, deal), is_score_of(score, tricks, deal)
+  require retells(tricks, deal), is_score_of(score, tricks, deal)
   claim score.taker_half_points + score.defense_half_points == 2 * 91
 
   tricks_are_shared(tricks.size, tricks, deal)
@@ -21,7 +21,7 @@ pub proof fn points_total_91(score: Score, tricks: [Trick], deal: Deal) {
 
 // Between them, the two sides have just what the cards of the first `count` tricks are worth.
 proof fn tricks_are_shared(count: Int, tricks: [Trick], deal: Deal) {
-  require replay.retells(tricks, deal), 0 <= count <= tricks.size
+  require retells(tricks, deal), 0 <= count <= tricks.size
   claim half_points_by(count, true, tricks, deal) + half_points_by(count, false, tricks, deal)
     == deal.plays[..count * deal.hands.size].sum(card => worth(card))
 

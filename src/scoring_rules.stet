@@ -10,14 +10,6 @@ pub spec fn is_score_of(score: Score, tricks: [Trick], deal: Deal) -> Bool {
     and shares_the_value(score, deal)
 }
 
-spec fn is_with_taker(player: Int, deal: Deal) -> Bool {
-  replay.are_allies(player, deal.taker, deal)
-}
-
-spec fn are_sides_of(sides: Sides, deal: Deal) -> Bool {
-  every player: Int { (sides.of(player) == :takers) == is_with_taker(player, deal) }
-}
-
 // The card points.
 
 // True if the score has each side's points, and the right outcome for them.
