@@ -77,68 +77,62 @@ table target_for(oudlers: Int) -> Int {
 
 data Takings { half_points: Int = 0, oudlers: Int = 0 }
 
+// Returns all that a side has at the end, from the unplayed cards and from each trick.
 fn takings_of(side: Side, sides: Sides, deal: Deal, tricks: [Trick]) -> Takings {
-  proved require are_sides_of(sides, deal) and deal.is_complete() and retells(tricks, deal)
-  claim result.half_points == half_points_for(side == :takers, tricks, deal)
-  claim result.oudlers == oudlers_for(side == :takers, tricks, deal)
-  claim result.could_be_from(6 + 5 * 24)
-
   spec for_taker = side == :takers
-  var takings = Takings {}
-  keeper: Side = if deal.contract == :garde_contre { :defenders } else { :takers }
-  if side == keeper {
-    pile = deal.set_aside()
-    for at, card in pile {
-      invariant takings.half_points == pile[..at].sum(each => worth(each))
-      invariant takings.oudlers == pile[..at].count(each => is_bout(each))
+  proved require are_sides_of(sides, deal) and deal.is_complete() and retells(tricks, deal)
+  claim result.half_points == half_points_for(for_taker, tricks, deal)
+  claim result.oudlers == oudlers_for(for_taker, tricks, deal)
+  claim result.could_be_from(deal.dog.size + tricks.size * deals.max_players)
 
-      takings.add(card)
-    }
-  }
-
+  var takings = unplayed_takings(side, deal)
   spec aside = takings
   for at, trick in tricks {
-    // The side has its unplayed cards, and its share of each trick so far.
-    invariant takings.could_be_from(6 + 5 * at)
+    // So far there are the unplayed cards, which are as many as the dog's, and `at` tricks.
+    invariant takings.could_be_from(deal.dog.size + at * deals.max_players)
     invariant takings.half_points == aside.half_points + half_points_by(at, for_taker, tricks, deal)
     invariant takings.oudlers == aside.oudlers + oudlers_by(at, for_taker, tricks, deal)
 
-    spec before = takings
-    is_last = at == tricks.size - 1
-    has_won = sides.of(trick.winner) == side
-    for done, played in trick.plays {
-      invariant takings.could_be_from(6 + 5 * at + done)
-      invariant takings.half_points
-        == before.half_points + trick.plays[..done].sum(
-          each => half_points_from(each, trick.winner, is_last, for_taker, deal)
-        )
-      invariant takings.oudlers
-        == before.oudlers + trick.plays[..done].count(
-          each => brings_a_bout(each, trick.winner, is_last, for_taker, deal)
-        )
-
-      if played.card.is_excuse() and not is_last {
-        // Its player's side keeps it, and gives half a point to the winner's, which may be itself.
-        if sides.of(played.player) == side {
-          takings.add(played.card)
-          takings.half_points -= 1
-        }
-
-        if has_won { takings.half_points += 1 }
-      } else if has_won {
-        takings.add(played.card)
-      }
-    }
+    share = trick_takings(side, sides, trick, is_last: at == tricks.size - 1)
+    takings.half_points += share.half_points
+    takings.oudlers += share.oudlers
   }
 
   takings
 }
 
-fn Takings.add(edit self, card: Card) {
-  proved require @could_be_from(6 + 5 * 24)
+// The defenders keep the dog in a garde contre. Otherwise the taker keeps it, or the discard.
+fn unplayed_takings(side: Side, deal: Deal) -> Takings {
+  keepers: Side = if deal.contract == :garde_contre { :defenders } else { :takers }
+  if side != keepers { return Takings {} }
 
-  @half_points += half_points_of(card)
-  if card.is_oudler() { @oudlers += 1 }
+  pile = deal.set_aside()
+  Takings {
+    half_points: pile.sum(card => half_points_of(card)),
+    oudlers: pile.count(card => card.is_oudler()),
+  }
+}
+
+fn trick_takings(side: Side, sides: Sides, trick: Trick, is_last: Bool) -> Takings {
+  winners = sides.of(trick.winner)
+  Takings {
+    half_points: trick.plays.sum(played => half_points_to(side, played, winners, is_last, sides)),
+    oudlers: trick.plays.count(
+      played => played.card.is_oudler() and keepers_of(played, winners, is_last, sides) == side
+    ),
+  }
+}
+
+// A trick's winners keep its cards, but before the last trick, the Excuse stays with its player.
+fn keepers_of(played: Play, winners: Side, is_last: Bool, sides: Sides) -> Side {
+  if played.card.is_excuse() and not is_last { sides.of(played.player) } else { winners }
+}
+
+// A side that keeps the Excuse from a trick that it lost gives the winners half a point for it.
+fn half_points_to(side: Side, played: Play, winners: Side, is_last: Bool, sides: Sides) -> Int {
+  keepers = keepers_of(played, winners, is_last, sides)
+  given = if keepers == winners { 0 } else { 1 }
+  if side == keepers { half_points_of(played.card) - given } else { given }
 }
 
 fn half_points_of(card: Card) -> Int {

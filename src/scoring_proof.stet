@@ -1,6 +1,12 @@
-// Proves that counting the cards neither loses a point nor makes one up.
+// Proves that counting the cards neither loses a point nor makes one up, and can't overflow.
 
 part of scoring
+
+// True if that many cards could give these takings, as none is worth more than 9 half points. This
+// is what shows that the sums fit in an Int.
+spec fn Takings.could_be_from(self, card_count: Int) -> Bool {
+  0 <= @half_points <= 9 * card_count and 0 <= @oudlers <= card_count
+}
 
 pub proof fn points_total_91(score: Score, tricks: [Trick], deal: Deal) {
   require deals.has_legal_setup(deal),

@@ -103,11 +103,6 @@ spec fn brings_a_bout(
   is_bout(played.card) and goes_to_taker(played, winner, is_last, deal) == for_taker
 }
 
-// This keeps the sums from overflowing.
-spec fn Takings.could_be_from(self, card_count: Int) -> Bool {
-  0 <= @half_points <= 9 * card_count and 0 <= @oudlers <= card_count
-}
-
 // The value.
 
 // True if the score has the right four parts for its outcome and margin, and their sum.
