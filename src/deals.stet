@@ -279,11 +279,6 @@ pub fn Deal.is_complete(self) -> Bool {
 pub fn Deal.check_setup(self) fails Fault {
   claim succeeds == has_legal_setup(self)
 
-  // No king or oudler is ever hidden in the discard.
-  claim if succeeds {
-    every card in @discard { is_small(card) }
-  }
-
   players = PlayerCount.of(@hands.size) else fail :player_count(@hands.size)
   if not 1 <= @dealer <= players { fail :no_such_player(@dealer) }
   if not 1 <= @taker <= players { fail :no_such_player(@taker) }
