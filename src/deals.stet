@@ -1,6 +1,6 @@
 // A deal, and the rules for all that happens before its first card is played.
 
-part deals_proof
+part deals_handfuls, deals_proof
 
 import ./cards { Card, deck }
 import ./piles { are_apart, has_no_repeats, is_in_order, is_within }
@@ -11,15 +11,6 @@ pub table Contract | label: Str     | takes_dog: Bool | multiplier: Int {
   garde_sans       | "garde sans"   | false           | 4
   garde_contre     | "garde contre" | false           | 6
 }
-
-// The sizes of a handful (poignée), from the smallest up.
-pub table HandfulSize | bonus: Int {
-  single              | 20
-  double              | 30
-  triple              | 40
-}
-
-pub data Handful { player: Int, size: HandfulSize }
 
 // Players are numbered from 1, in the order of play. Only the cards are limited by their type, so
 // that a wrong deal from C is refused with a reason and doesn't stop the program.
@@ -83,19 +74,11 @@ pub fn Deal.tidied(self) -> Deal {
   }
 }
 
-fn by_player(handfuls: [Handful]) -> List<Handful> { handfuls.sorted_by(handful => handful.player) }
-
 pub spec fn is_tidy(deal: Deal) -> Bool {
   every hand in deal.hands { is_in_order(hand) }
     and is_in_order(deal.dog)
     and is_in_order(deal.discard)
     and are_by_player(deal.handfuls)
-}
-
-pub spec fn are_by_player(handfuls: [Handful]) -> Bool {
-  every at in 0..handfuls.size {
-    every earlier in 0..at { handfuls[earlier].player < handfuls[at].player }
-  }
 }
 
 // True if two deals differ only in the order of the cards within a hand, the dog or the discard,
@@ -174,38 +157,6 @@ pub fn discard_options(held: [Card], size: Size) -> DiscardOptions {
 // Returns the cards that are never played.
 pub fn Deal.set_aside(self) -> [Card] {
   if @contract.takes_dog { @discard } else { @dog }
-}
-
-// The trumps that a single, a double and a triple handful take.
-table handful_trumps(players: PlayerCount) -> [Int; 3] {
-  3    => [13, 15, 18]
-  4    => [10, 13, 15]
-  else => [8, 10, 13]
-}
-
-// Returns, for each player in turn, how many of the sizes of handful they have the trumps for.
-pub fn Deal.sizes_held(self) -> List<Size> {
-  require @is_seated()
-  claim result.size == @hands.size and every held in result { held <= 3 }
-  claim every handful: Handful { is_held(handful, result) == can_show(self, handful) }
-
-  List.filled_by(@hands.size, seat => @sizes_held_by(seat + 1))
-}
-
-pub spec fn is_held(handful: Handful, sizes_held: [Size]) -> Bool {
-  1 <= handful.player <= sizes_held.size and Int(handful.size) < sizes_held[handful.player - 1]
-}
-
-fn Deal.sizes_held_by(self, player: Int) -> Size {
-  require @is_seated(), 1 <= player <= @hands.size
-  claim result <= 3
-  claim every size: HandfulSize {
-    (Int(size) < result) == can_show(self, Handful { player, size })
-  }
-
-  var trumps = @hands[player - 1].count(card => not card.is_plain())
-  if player == @taker and @contract.takes_dog { trumps += @dog.count(card => not card.is_plain()) }
-  handful_trumps(@hands.size).count(needed => needed <= trumps)
 }
 
 pub type Pile = hand(Int) | dog | discard
@@ -342,18 +293,6 @@ fn check_discard(held: [Card], discard: [Card]) fails Fault {
   if trumps.get(options.trump_count) is some(card) { fail :needless_trump_discarded(card) }
 }
 
-fn Deal.check_handfuls(self) fails Fault {
-  require @is_seated()
-  claim succeeds == has_legal_handfuls(self)
-
-  for handful in by_player(@handfuls) {
-    player = handful.player
-    if not 1 <= player <= @hands.size { fail :no_player_for_handful(player) }
-    if @handfuls.count(other => other.player == player) > 1 { fail :second_handful(player) }
-    if Int(handful.size) >= @sizes_held_by(player) { fail :too_few_trumps(handful) }
-  }
-}
-
 // The rest of this file restates the federation's rules for the claims, and shares no code with
 // the functions above.
 
@@ -417,26 +356,3 @@ spec fn has_no_needless_trump(held: [Card], discard: [Card]) -> Bool {
 spec fn is_small(card: Card) -> Bool {
   if card.suit == :trumps { 2 <= card.rank <= 20 } else { card.suit != :excuse and card.rank < 14 }
 }
-
-pub spec fn has_legal_handfuls(deal: Deal) -> Bool {
-  deal.handfuls.all_distinct(handful => handful.player)
-    and every handful in deal.handfuls { can_show(deal, handful) }
-}
-
-// The player is at the table and has the trumps, of which the Excuse is one. In a petite or a
-// garde, the taker counts the hand and the dog together.
-pub spec fn can_show(deal: Deal, handful: Handful) -> Bool {
-  players = deal.hands.size
-  if not 1 <= handful.player <= players { return false }
-
-  has_dog = handful.player == deal.taker and deal.contract is :petite | :garde
-  trumps =
-    trumps_in(deal.hands[handful.player - 1]) + (if has_dog { trumps_in(deal.dog) } else { 0 })
-  match handful.size {
-    :single => trumps >= (if players == 3 { 13 } else if players == 4 { 10 } else { 8 })
-    :double => trumps >= (if players == 3 { 15 } else if players == 4 { 13 } else { 10 })
-    :triple => trumps >= (if players == 3 { 18 } else if players == 4 { 15 } else { 13 })
-  }
-}
-
-spec fn trumps_in(pile: [Card]) -> Int { pile.count(card => card.suit is :trumps | :excuse) }
