@@ -29,8 +29,8 @@ pub fn choices_of(deal: Deal) -> List<Choice> {
   dealing = dealing_choices(deal)
   taking = taker_choices(deal)
   playing = play_choices(Table(deal), deal.plays)
-  showing = handful_choices(deal.sizes_held(), deal.handfuls)
-  proof handfuls_come_back(deal.sizes_held(), deal.handfuls, showing, [])
+  showing = handful_choices(deal.handful_options(), deal.handfuls)
+  proof handfuls_come_back(deal.handful_options(), deal.handfuls, showing, [])
   proof plays_come_back(Table(deal), deal.plays, playing, showing)
   proof taking_comes_back(deal, taking, playing + showing)
   proof dealing_comes_back(deal, dealing, taking + (playing + showing))
@@ -47,7 +47,7 @@ pub fn take_deal(edit rest: Nat) -> Deal {
 
   var deal = take_setup(edit rest)
   deal.plays = take_plays(edit rest, Table(deal), deals.play_count(deal.hands.size))
-  deal.handfuls = take_handfuls(edit rest, deal.sizes_held())
+  deal.handfuls = take_handfuls(edit rest, deal.handful_options())
   deal
 }
 
@@ -274,46 +274,34 @@ fn take_plays(edit rest: Nat, take start: Table, count: Size) -> List<Card> {
   plays
 }
 
-// A player's options are no handful, and then each size that they hold.
-fn handful_choices(sizes_held: [Size], handfuls: [Handful]) -> List<Choice> {
-  proved require sizes_held.size <= 5 and every held in sizes_held { held <= 3 }
-  proved require deals.are_by_player(handfuls) and are_held(handfuls, sizes_held)
-  claim numbers_handfuls(result, sizes_held, handfuls)
-  claim result.size == sizes_held.size and counts_handfuls(result)
+// `options` has what each player in turn may show.
+fn handful_choices(options: [[HandfulSize?]], handfuls: [Handful]) -> List<Choice> {
+  proved require every own in options { deals.are_handful_options(own) }
+  proved require are_among(handfuls, options)
+  claim numbers_handfuls(result, options, handfuls)
+  claim result.size == options.size and counts_handfuls(result)
 
-  var choices = List<Choice>(), done = 0
-  for seat, held in sizes_held {
-    invariant 0 <= done <= handfuls.size
-    invariant every later in done..handfuls.size { handfuls[later].player > seat }
-    invariant numbers_handfuls(choices, sizes_held[..seat], handfuls[..done])
-
-    if handfuls.get(done) is some(handful) and handful.player == seat + 1 {
-      choices.push(option(1 + Int(handful.size), 1 + held))
-      done += 1
-    } else {
-      choices.push(option(0, 1 + held))
-    }
-  }
-
-  choices
+  List.filled_by(
+    options.size,
+    seat => one_of(options[seat], deals.size_shown_by(seat + 1, handfuls)),
+  )
 }
 
-fn take_handfuls(edit rest: Nat, sizes_held: [Size]) -> List<Handful> {
-  spec taken = handfuls_in(old rest.value(), sizes_held)
-  proved require sizes_held.size <= 5 and every held in sizes_held { held <= 3 }
+fn take_handfuls(edit rest: Nat, options: [[HandfulSize?]]) -> List<Handful> {
+  spec taken = handfuls_in(old rest.value(), options)
+  proved require every own in options { deals.are_handful_options(own) }
   claim result == taken.handfuls and rest.value() == taken.rest
-  claim deals.are_by_player(result) and are_held(result, sizes_held)
+  claim deals.are_by_player(result) and are_among(result, options)
 
   var handfuls = List<Handful>()
-  for seat, held in sizes_held {
-    spec so_far = handfuls_in(old rest.value(), sizes_held[..seat])
+  for seat, own in options {
+    spec so_far = handfuls_in(old rest.value(), options[..seat])
 
     invariant handfuls == so_far.handfuls and rest.value() == so_far.rest
-    invariant deals.are_by_player(handfuls) and are_held(handfuls, sizes_held[..seat])
+    invariant deals.are_by_player(handfuls) and are_among(handfuls, options[..seat])
 
-    index = take_index(edit rest, 1 + held)
-    if index > 0 {
-      handfuls.push(Handful { player: seat + 1, size: HandfulSize.all[index - 1] })
+    if own[take_index(edit rest, own.size)] is some(size) {
+      handfuls.push(Handful { player: seat + 1, size })
     }
   }
 

@@ -28,7 +28,8 @@ test "the last hand, and the last trick, take no space" {
 
 test "a handful is numbered among the sizes that its player holds" {
   handfuls = [Handful { player: 2, size: :single }, Handful { player: 4, size: :triple }]
-  expect handful_choices([0, 2, 1, 3], handfuls)
+  all: List<HandfulSize?> = [none, :single, :double, :triple]
+  expect handful_choices([all[..1], all[..3], all[..2], all[..]], handfuls)
     == [option(0, 1), option(1, 3), option(0, 2), option(3, 4)]
 }
 

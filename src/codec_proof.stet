@@ -12,7 +12,7 @@ pub spec fn spells(whole: Int, deal: Deal, rest: Int) -> Bool {
 
   playing = after_setup(whole, deal) else return false
   played = plays_in(playing, Table(deal), deals.play_count(deal.hands.size))
-  shown = handfuls_in(played.rest, deal.sizes_held())
+  shown = handfuls_in(played.rest, deal.handful_options())
   played.cards == deal.plays and shown.handfuls == deal.handfuls and shown.rest == rest
 }
 
@@ -29,7 +29,7 @@ pub proof fn spells_one_deal(whole: Int, a: Deal, a_rest: Int, b: Deal, b_rest: 
 
   if spells(whole, a, a_rest) and spells(whole, b, b_rest) {
     prove a.hands == b.hands and a.dog == b.dog and a.taker == b.taker and a.contract == b.contract
-    prove a.sizes_held() == b.sizes_held()
+    prove a.handful_options() == b.handful_options()
   }
 }
 
@@ -261,50 +261,52 @@ proof fn plays_come_back(start: Table, plays: [Card], choices: [Choice], later: 
 
 spec data TakenHandfuls { handfuls: List<Handful>, rest: Int }
 
-spec fn are_held(handfuls: [Handful], sizes_held: [Size]) -> Bool {
-  every handful in handfuls { deals.is_held(handful, sizes_held) }
+spec fn are_among(handfuls: [Handful], options: [[HandfulSize?]]) -> Bool {
+  every handful in handfuls { deals.is_an_option(handful, options) }
 }
 
-spec fn handfuls_for(player: Int, digit: Int) -> [Handful] {
-  if not (1 <= player <= 5 and 1 <= digit <= 3) { return [] }
-  [Handful { player, size: HandfulSize.all[digit - 1] }]
+spec fn handfuls_in(whole: Int, options: [[HandfulSize?]]) -> TakenHandfuls {
+  own = options.last() else return TakenHandfuls { handfuls: [], rest: whole }
+  before = handfuls_in(whole, options[..options.size - 1])
+  if own.is_empty() or before.rest < 0 { return before }
+
+  rest = before.rest / own.size
+  size = own[before.rest % own.size] else return TakenHandfuls { handfuls: before.handfuls, rest }
+  TakenHandfuls { handfuls: before.handfuls + [Handful { player: options.size, size }], rest }
 }
 
-spec fn handfuls_in(whole: Int, sizes_held: [Size]) -> TakenHandfuls {
-  held = sizes_held.last() else return TakenHandfuls { handfuls: [], rest: whole }
-  before = handfuls_in(whole, sizes_held[..sizes_held.size - 1])
-  TakenHandfuls {
-    handfuls: before.handfuls + handfuls_for(sizes_held.size, before.rest % (1 + held)),
-    rest: before.rest / (1 + held),
+// True if each player's choice is the place, among their options, of what they showed.
+spec fn numbers_handfuls(
+  choices: [Choice],
+  options: [[HandfulSize?]],
+  handfuls: [Handful],
+) -> Bool {
+  choices.size == options.size and every seat, choice in choices {
+    choice.count == options[seat].size
+      and options[seat][choice.index] == deals.size_shown_by(seat + 1, handfuls)
   }
 }
 
-// The handfuls that these choices give, if there's one for each player in turn.
-spec fn handfuls_by(choices: [Choice]) -> [Handful] {
-  last = choices.last() else return []
-  handfuls_by(choices[..choices.size - 1]) + handfuls_for(choices.size, last.index)
-}
-
-spec fn numbers_handfuls(choices: [Choice], sizes_held: [Size], handfuls: [Handful]) -> Bool {
-  choices.size == sizes_held.size
-    and every seat, choice in choices { choice.count == 1 + sizes_held[seat] }
-    and handfuls_by(choices) == handfuls
-}
-
 proof fn handfuls_come_back(
-  sizes_held: [Size],
+  options: [[HandfulSize?]],
   handfuls: [Handful],
   choices: [Choice],
   later: [Choice],
 ) {
-  require numbers_handfuls(choices, sizes_held, handfuls)
-  claim handfuls_in(number.packed(choices + later), sizes_held)
+  require numbers_handfuls(choices, options, handfuls)
+  require deals.are_by_player(handfuls), are_among(handfuls, options)
+  claim handfuls_in(number.packed(choices + later), options)
     == TakenHandfuls { handfuls, rest: number.packed(later) }
 
   if not choices.is_empty() {
     last = choices.size - 1
-    earlier = choices[..last]
-    handfuls_come_back(sizes_held[..last], handfuls_by(earlier), earlier, [choices[last]] + later)
+    earlier = if handfuls.last()?.player == choices.size {
+      handfuls[..handfuls.size - 1]
+    } else {
+      handfuls
+    }
+
+    handfuls_come_back(options[..last], earlier, choices[..last], [choices[last]] + later)
     number.first_comes_back(choices[last], later)
   }
 }

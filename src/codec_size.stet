@@ -30,6 +30,7 @@ spec fn counts_plays(choices: [Choice], left: Int, players: Int) -> Bool {
     and every at, choice in choices { choice.count <= (left - at + players - 1) / players }
 }
 
+// A player shows no handful, or one of the three sizes.
 spec fn counts_handfuls(choices: [Choice]) -> Bool {
   every choice in choices { choice.count <= 4 }
 }

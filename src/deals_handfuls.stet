@@ -18,29 +18,32 @@ table handful_trumps(players: PlayerCount) -> [Int; 3] {
   else => [8, 10, 13]
 }
 
-// Returns, for each player in turn, how many of the sizes of handful they have the trumps for.
-pub fn Deal.sizes_held(self) -> List<Size> {
+// What a player with enough trumps may show: no handful, or one of any size.
+const all_handful_options: List<HandfulSize?> = [none, :single, :double, :triple]
+
+// Returns what each player in turn may show.
+pub fn Deal.handful_options(self) -> List<[HandfulSize?]> {
   require @is_seated()
-  claim result.size == @hands.size and every held in result { held <= 3 }
-  claim every handful: Handful { is_held(handful, result) == can_show(self, handful) }
+  claim result.size == @hands.size and every options in result { are_handful_options(options) }
+  claim every handful: Handful { is_an_option(handful, result) == can_show(self, handful) }
 
-  List.filled_by(@hands.size, seat => @sizes_held_by(seat + 1))
+  List.filled_by(@hands.size, seat => @handful_options_of(seat + 1))
 }
 
-pub spec fn is_held(handful: Handful, sizes_held: [Size]) -> Bool {
-  1 <= handful.player <= sizes_held.size and Int(handful.size) < sizes_held[handful.player - 1]
-}
-
-fn Deal.sizes_held_by(self, player: Int) -> Size {
+// Returns none, for no handful, and then each size that the player has the trumps for.
+fn Deal.handful_options_of(self, player: Int) -> [HandfulSize?] {
   require @is_seated(), 1 <= player <= @hands.size
-  claim result <= 3
-  claim every size: HandfulSize {
-    (Int(size) < result) == can_show(self, Handful { player, size })
-  }
+  claim are_handful_options(result)
+  claim every size: HandfulSize { result.has(size) == can_show(self, Handful { player, size }) }
 
   var trumps = @hands[player - 1].count(card => not card.is_plain())
   if player == @taker and @contract.takes_dog { trumps += @dog.count(card => not card.is_plain()) }
-  handful_trumps(@hands.size).count(needed => needed <= trumps)
+  all_handful_options[..1 + handful_trumps(@hands.size).count(needed => needed <= trumps)]
+}
+
+// Returns the size of the player's handful, or none if they showed none.
+pub fn size_shown_by(player: Int, handfuls: [Handful]) -> HandfulSize? {
+  handfuls.first_where(handful => handful.player == player)?.size
 }
 
 fn Deal.check_handfuls(self) fails Fault {
@@ -51,7 +54,7 @@ fn Deal.check_handfuls(self) fails Fault {
     player = handful.player
     if not 1 <= player <= @hands.size { fail :no_player_for_handful(player) }
     if @handfuls.count(other => other.player == player) > 1 { fail :second_handful(player) }
-    if Int(handful.size) >= @sizes_held_by(player) { fail :too_few_trumps(handful) }
+    if not @handful_options_of(player).has(handful.size) { fail :too_few_trumps(handful) }
   }
 }
 
@@ -87,4 +90,17 @@ pub spec fn are_by_player(handfuls: [Handful]) -> Bool {
   every at in 0..handfuls.size {
     every earlier in 0..at { handfuls[earlier].player < handfuls[at].player }
   }
+}
+
+// True if these are no handful, and then some sizes from the smallest up. Codes number a player's
+// options in that order, so it must never change.
+pub spec fn are_handful_options(options: [HandfulSize?]) -> Bool {
+  1 <= options.size <= 1 + HandfulSize.all.size
+    and options[0] is none
+    and every at in 1..options.size { options[at] == HandfulSize.all[at - 1] }
+}
+
+// True if the handful is among its player's options.
+pub spec fn is_an_option(handful: Handful, options: [[HandfulSize?]]) -> Bool {
+  1 <= handful.player <= options.size and options[handful.player - 1].has(handful.size)
 }
