@@ -7,8 +7,13 @@ import ./tricks { Play, Trick }
 
 // Returns the hands, the play and the score, for a person to read.
 pub fn text_of(deal: Deal, partner: Int?, tricks: [Trick], score: Score) -> Text {
-  played = "{opening(deal, partner)}\n{hand_lines(deal)}\n{trick_lines(tricks, deal.hands.size)}"
-  "{played}\n{count_lines(score)}\n{value_lines(score, deal.contract)}"
+  [
+    opening(deal, partner),
+    hand_lines(deal),
+    trick_lines(tricks, deal.hands.size),
+    count_lines(score),
+    value_lines(score, deal.contract),
+  ].join("\n")
 }
 
 fn opening(deal: Deal, partner: Int?) -> Text {

@@ -99,18 +99,19 @@ pub IllegalPlay is Shown {
 }
 
 // Fails at the first of these cards that breaks a duty, when they're played from `start`.
-pub fn check(start: Table, plays: [Card]) fails IllegalPlay {
-  claim succeeds == are_legal(start, plays)
+pub fn check(take start: Table, plays: [Card]) fails IllegalPlay {
+  claim succeeds == are_legal(old start, plays)
   claim if fails refusal {
-    any at in 0..plays.size { is_first_offense(start, plays, at, refusal) }
+    any at in 0..plays.size { is_first_offense(old start, plays, at, refusal) }
   }
 
+  players = start.hands.size
   var table = start
   for at, card in plays {
-    invariant table == table_after(start, plays[..at]) and are_legal(start, plays[..at])
+    invariant table == table_after(old start, plays[..at]) and are_legal(old start, plays[..at])
 
     if table.broken_duty(card) is some(duty) {
-      fail IllegalPlay { trick: at / start.hands.size + 1, player: table.seat() + 1, card, duty }
+      fail IllegalPlay { trick: at / players + 1, player: table.seat() + 1, card, duty }
     }
 
     table = table.after(card)
