@@ -1,8 +1,5 @@
 // Checks that no typed deal or code, of any shape or size, takes more memory than README.md says.
-#include <stdio.h>
-#include <stdlib.h>
-#include <string.h>
-#include "tarot.h"
+#include "testing.h"
 
 #define COUNT(array) (sizeof(array) / sizeof *(array))
 
@@ -25,24 +22,13 @@ static void fill(uint8_t *text, size_t size, const char *start, const char *piec
   }
 }
 
-static bool encodes_within(tarot_Bytes text, size_t limit) {
-  tarot_Heap heap = {.limit = limit};
-  tarot_TryStatus status = tarot_TRY(&heap, tarot_encode(text));
-  tarot_free_heap(&heap);
-  return status == tarot_RETURNED;
-}
-
-static bool decodes_within(tarot_Bytes code, size_t limit) {
-  tarot_Heap heap = {.limit = limit};
-  tarot_TryStatus status = tarot_TRY(&heap, tarot_decode(code));
-  tarot_free_heap(&heap);
-  return status == tarot_RETURNED;
-}
+static void encode(tarot_Bytes text) { tarot_encode(text); }
+static void decode(tarot_Bytes code) { tarot_decode(code); }
 
 // Expects a code of any size to be read in that memory, when a D or an O in it has to be tried.
 static bool mends_within(uint8_t *text, size_t size, const char *code) {
   fill(text, size, code, " ");
-  return decodes_within((tarot_Bytes){text, size}, PROMISED_MEMORY);
+  return within(PROMISED_MEMORY, decode, (tarot_Bytes){text, size}) == tarot_RETURNED;
 }
 
 // This is one slip from a deal's code, and no pair of changes gives another, so every pair is tried.
@@ -65,7 +51,7 @@ int main(void) {
       for (size_t i = 0; i < COUNT(sizes); i++) {
         tarot_Bytes input = {text, sizes[i]};
         size_t limit = input.size > LONGEST_DEAL ? REFUSAL_MEMORY : PROMISED_MEMORY;
-        if (!encodes_within(input, limit) || !decodes_within(input, PROMISED_MEMORY)) {
+        if (within(limit, encode, input) != tarot_RETURNED || within(PROMISED_MEMORY, decode, input) != tarot_RETURNED) {
           fprintf(stderr, "start %zu and piece %zu take too much memory at %zu bytes\n", start, piece, input.size);
           return 1;
         }

@@ -1,13 +1,7 @@
 // Makes the library's deepest calls on a thread with just the stack that README.md asks for, which
 // test/hosts.sh passes in as PROMISED_STACK. The arguments are the codes of the sample deals.
 #include <pthread.h>
-#include <stdio.h>
-#include <stdlib.h>
-#include <string.h>
-#include "tarot.h"
-
-#define EXPECT(condition) \
-  ((condition) ? (void)0 : (fprintf(stderr, "line %d failed: %s\n", __LINE__, #condition), exit(1)))
+#include "testing.h"
 
 // The compiler works out what the library's frames take, and how much more a recursion may use.
 _Static_assert(tarot_stet_stack + tarot_stet_stack_budget <= PROMISED_STACK, "README.md asks for too little stack");
@@ -16,17 +10,11 @@ enum { THREADS = 4, HUGE_PILE = 1000000 };
 
 // Decodes the code, and expects both forms of its deal to encode to it again.
 static void round_trip(const char *code) {
-  size_t size = strlen(code);
-  tarot_ReplayOrBadCode replay = tarot_decode((tarot_Bytes){(const uint8_t *)code, size});
+  tarot_ReplayOrBadCode replay = tarot_decode(string_bytes(code));
   EXPECT(replay.kind == tarot_ReplayOrBadCode_ok);
 
-  tarot_Bytes typed = {(const uint8_t *)replay.ok.typed.data, replay.ok.typed.size};
-  tarot_TextOrRefusal again[] = {tarot_encode(typed), tarot_encode_deal(&replay.ok.deal)};
-  for (int i = 0; i < 2; i++) {
-    EXPECT(again[i].kind == tarot_TextOrRefusal_ok);
-    EXPECT(again[i].ok.size == size && memcmp(again[i].ok.data, code, size) == 0);
-    tarot_drop_Text(&again[i].ok);
-  }
+  tarot_TextOrRefusal again[] = {tarot_encode(text_bytes(replay.ok.typed)), tarot_encode_deal(&replay.ok.deal)};
+  for (int i = 0; i < 2; i++) EXPECT(again[i].kind == tarot_TextOrRefusal_ok && was(again[i].ok, code));
   tarot_drop_Replay(&replay.ok);
 }
 
@@ -35,14 +23,14 @@ static void decode_largest_number(void) {
   static const char code[] =
     "ZZZZZZZZZZZZZZZZZZZZZZZZZZZZZZZZZZZZZZZZZZZZZZZZZZ"
     "ZZZZZZZZZZZZZZZZZZZZZZZZZZZZZZZZZZZZZZZZZZZZZZZGAJ";
-  tarot_ReplayOrBadCode replay = tarot_decode((tarot_Bytes){(const uint8_t *)code, sizeof code - 1});
+  tarot_ReplayOrBadCode replay = tarot_decode(string_bytes(code));
   EXPECT(replay.kind == tarot_ReplayOrBadCode_failed && replay.failed.kind == tarot_BadCode_too_long);
 }
 
 // This is the three-player example's code, with an O for its first letter.
 static void decode_slip(void) {
   static const char code[] = "OAHSWPOETMXTUNDVXHMMEXPBXTOVAJJOGEQLRIOLHEUTIUDHCSGTLCIPGNQCOEVB";
-  tarot_ReplayOrBadCode replay = tarot_decode((tarot_Bytes){(const uint8_t *)code, sizeof code - 1});
+  tarot_ReplayOrBadCode replay = tarot_decode(string_bytes(code));
   EXPECT(replay.kind == tarot_ReplayOrBadCode_ok && replay.ok.changed_letter.is_some);
   tarot_drop_Replay(&replay.ok);
 }

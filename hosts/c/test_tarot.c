@@ -1,20 +1,7 @@
 // Tests the library's structs and calls from C. Its argument is the code of examples/four.txt.
-#include <stdio.h>
-#include <stdlib.h>
-#include <string.h>
-#include "tarot.h"
+#include "testing.h"
 
-#define EXPECT(condition) \
-  ((condition) ? (void)0 : (fprintf(stderr, "line %d failed: %s\n", __LINE__, #condition), exit(1)))
-
-static tarot_Bytes bytes(const char *text) { return (tarot_Bytes){(const uint8_t *)text, strlen(text)}; }
-
-// Frees the text, and returns whether it was the expected one.
-static bool was(tarot_Text text, const char *expected) {
-  bool is_same = text.size == strlen(expected) && memcmp(text.data, expected, text.size) == 0;
-  tarot_drop_Text(&text);
-  return is_same;
-}
+static const char *four_code;
 
 static void test_replay(const tarot_Replay *replay) {
   const tarot_Deal *deal = &replay->deal;
@@ -36,16 +23,19 @@ static void test_score(const tarot_Score *score) {
 }
 
 // A scoring program corrects the code that it keeps by encoding the replay's deal.
-static void test_changed_letter(const char *right_code) {
-  tarot_ReplayOrBadCode replay =
-    tarot_decode(bytes("CHLSNCJSTJNJXFEXHWEDFROMNWYPPTXMFLXBDFPKRTXZKXLFUYHLCYCGBIUSJEZISEO"));
+static void test_changed_letter(void) {
+  char slip[tarot_max_code_letters + 1];
+  strcpy(slip, four_code);
+  slip[19] = 'D';  // Letter 20 should be an O.
+
+  tarot_ReplayOrBadCode replay = tarot_decode(string_bytes(slip));
   EXPECT(replay.kind == tarot_ReplayOrBadCode_ok);
   EXPECT(replay.ok.changed_letter.is_some && replay.ok.changed_letter.value == 20);
   test_replay(&replay.ok);
   test_score(&replay.ok.score);
 
   tarot_TextOrRefusal code = tarot_encode_deal(&replay.ok.deal);
-  EXPECT(code.kind == tarot_TextOrRefusal_ok && was(code.ok, right_code));
+  EXPECT(code.kind == tarot_TextOrRefusal_ok && was(code.ok, four_code));
   tarot_drop_Replay(&replay.ok);
 }
 
@@ -59,7 +49,7 @@ static void refuse_handfuls(tarot_Deal deal, tarot_Handful *handfuls, size_t cou
 
 static void test_handfuls(void) {
   tarot_ReplayOrBadCode bare =
-    tarot_decode(bytes("CDNUUGWMUEJGGHAJGUTUYDLPBZIIRMEHZAIANKAVYCGJUSXUGBZKRPXRCTREMRWIYNLDUMAK"));
+    tarot_decode(string_bytes("CDNUUGWMUEJGGHAJGUTUYDLPBZIIRMEHZAIANKAVYCGJUSXUGBZKRPXRCTREMRWIYNLDUMAK"));
   EXPECT(bare.kind == tarot_ReplayOrBadCode_ok && bare.ok.deal.handfuls.size == 0);
 
   tarot_Deal deal = bare.ok.deal;
@@ -67,7 +57,7 @@ static void test_handfuls(void) {
   tarot_TextOrRefusal code = tarot_encode_deal(&deal);
   EXPECT(code.kind == tarot_TextOrRefusal_ok);
 
-  tarot_ReplayOrBadCode back = tarot_decode((tarot_Bytes){(const uint8_t *)code.ok.data, code.ok.size});
+  tarot_ReplayOrBadCode back = tarot_decode(text_bytes(code.ok));
   EXPECT(back.kind == tarot_ReplayOrBadCode_ok && back.ok.deal.handfuls.size == 2);
   const tarot_Handful *shown = back.ok.deal.handfuls.data;
   EXPECT(shown[0].player == 1 && shown[0].size == tarot_HandfulSize_double);
@@ -96,9 +86,9 @@ static tarot_TextOrRefusal encode_with(tarot_Deal deal, size_t at, tarot_Card ca
   return tarot_encode_deal(&deal);
 }
 
-static void test_plays(const tarot_Deal *deal, const char *code) {
+static void test_plays(const tarot_Deal *deal) {
   tarot_TextOrRefusal same = encode_with(*deal, 1, (tarot_Card){.suit = tarot_Suit_trumps, .rank = 8});
-  EXPECT(same.kind == tarot_TextOrRefusal_ok && was(same.ok, code));
+  EXPECT(same.kind == tarot_TextOrRefusal_ok && was(same.ok, four_code));
 
   tarot_TextOrRefusal low = encode_with(*deal, 1, (tarot_Card){.suit = tarot_Suit_trumps, .rank = 4});
   EXPECT(low.kind == tarot_TextOrRefusal_failed && low.failed.kind == tarot_Refusal_illegal_play);
@@ -114,36 +104,28 @@ static void test_plays(const tarot_Deal *deal, const char *code) {
   tarot_free_heap(&heap);
 }
 
-// Encodes a text as README.md says to when memory has to be limited. The heap owns the result.
-static tarot_TryStatus encode_within(tarot_Bytes text, size_t limit, const char *expected) {
-  tarot_Heap heap = {.limit = limit};
-  tarot_TextOrRefusal code;
-  tarot_TryStatus status = tarot_TRY(&heap, code = tarot_encode(text));
-  if (status == tarot_RETURNED) {
-    EXPECT(code.kind == tarot_TextOrRefusal_ok && code.ok.size == strlen(expected));
-    EXPECT(memcmp(code.ok.data, expected, code.ok.size) == 0);
-  }
-  tarot_free_heap(&heap);
-  return status;
+static void expect_four_code(tarot_Bytes text) {
+  tarot_TextOrRefusal code = tarot_encode(text);
+  EXPECT(code.kind == tarot_TextOrRefusal_ok && is_text(code.ok, four_code));
 }
 
-static void test_memory_limit(tarot_Text typed, const char *code) {
+static void test_memory_limit(tarot_Text typed) {
   static uint8_t padded[tarot_max_typed_size];
   memset(padded, '\n', sizeof padded);
   memcpy(padded, typed.data, typed.size);
 
-  EXPECT(encode_within((tarot_Bytes){padded, sizeof padded}, 1 << 18, code) == tarot_OUT_OF_MEMORY);
-  EXPECT(encode_within((tarot_Bytes){padded, sizeof padded}, 4 << 20, code) == tarot_RETURNED);
-  EXPECT(encode_within((tarot_Bytes){padded, typed.size}, 1 << 18, code) == tarot_RETURNED);
+  EXPECT(within(1 << 18, expect_four_code, (tarot_Bytes){padded, sizeof padded}) == tarot_OUT_OF_MEMORY);
+  EXPECT(within(4 << 20, expect_four_code, (tarot_Bytes){padded, sizeof padded}) == tarot_RETURNED);
+  EXPECT(within(1 << 18, expect_four_code, (tarot_Bytes){padded, typed.size}) == tarot_RETURNED);
 }
 
 _Static_assert(tarot_max_code_letters == 100, "README.md gives the limit as 100 letters");
 
 // The limit that C is given is the one that decoding keeps to.
-static void test_code_limit(const char *code) {
+static void test_code_limit(void) {
   uint8_t padded[tarot_max_code_letters + 1];
   memset(padded, 'A', sizeof padded);
-  memcpy(padded + sizeof padded - strlen(code), code, strlen(code));
+  memcpy(padded + sizeof padded - strlen(four_code), four_code, strlen(four_code));
 
   tarot_ReplayOrBadCode longest = tarot_decode((tarot_Bytes){padded + 1, tarot_max_code_letters});
   EXPECT(longest.kind == tarot_ReplayOrBadCode_ok);
@@ -155,7 +137,7 @@ static void test_code_limit(const char *code) {
 }
 
 static void test_bad_input(void) {
-  tarot_TextOrRefusal typo = tarot_encode(bytes("dealer: 1\ndog: \xff"));
+  tarot_TextOrRefusal typo = tarot_encode(string_bytes("dealer: 1\ndog: \xff"));
   EXPECT(typo.kind == tarot_TextOrRefusal_failed && typo.failed.kind == tarot_Refusal_unreadable);
   EXPECT(typo.failed.unreadable.line.is_some && typo.failed.unreadable.line.value == 2);
   tarot_drop_Refusal(&typo.failed);
@@ -165,22 +147,23 @@ static void test_bad_input(void) {
   EXPECT(was(tarot_refusal_message(&empty.failed), "tarot is for 3, 4 or 5 players, not 0"));
   tarot_drop_Refusal(&empty.failed);
 
-  tarot_ReplayOrBadCode bad = tarot_decode(bytes("AB3"));
+  tarot_ReplayOrBadCode bad = tarot_decode(string_bytes("AB3"));
   EXPECT(bad.kind == tarot_ReplayOrBadCode_failed && bad.failed.kind == tarot_BadCode_not_a_letter);
   EXPECT(was(tarot_bad_code_message(&bad.failed), "character 3 of the code isn't a letter from A to Z"));
 }
 
 int main(int argc, char **argv) {
   EXPECT(argc == 2);
-  tarot_ReplayOrBadCode replay = tarot_decode(bytes(argv[1]));
+  four_code = argv[1];
+  tarot_ReplayOrBadCode replay = tarot_decode(string_bytes(four_code));
   EXPECT(replay.kind == tarot_ReplayOrBadCode_ok && !replay.ok.changed_letter.is_some);
   test_replay(&replay.ok);
   test_score(&replay.ok.score);
-  test_changed_letter(argv[1]);
-  test_plays(&replay.ok.deal, argv[1]);
-  test_memory_limit(replay.ok.typed, argv[1]);
+  test_changed_letter();
+  test_plays(&replay.ok.deal);
+  test_memory_limit(replay.ok.typed);
   tarot_drop_Replay(&replay.ok);
   test_handfuls();
-  test_code_limit(argv[1]);
+  test_code_limit();
   test_bad_input();
 }
