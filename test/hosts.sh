@@ -3,7 +3,7 @@
 set -eu
 
 fail() {
-  echo "$1"
+  echo "$1" >&2
   exit 1
 }
 
@@ -26,6 +26,20 @@ answers() { exits 0 "$@"; }
 
 # refused MESSAGE ARGUMENT...
 refused() { exits 1 "" "$@"; }
+
+# troubled START ARGUMENT...
+# Expects dealcode to exit with 2, and with errors that begin that way. The rest is the system's reason.
+# Standard output is left as the caller set it, which may be closed.
+troubled() {
+  start=$1
+  shift
+  status=0
+  dist/dealcode "$@" 2> dist/errors || status=$?
+  case "$status $(cat dist/errors)" in
+    "2 $start"*) ;;
+    *) fail "dealcode $* exited with $status, and said \"$(cat dist/errors)\"" ;;
+  esac
+}
 
 # The tests in C.
 
@@ -91,6 +105,18 @@ put_right OODOOOOOODDOODDDOOODODOODOOODDOODDOOODOOODDDDOODODDDODDDODDODOODOOOOOO
 sed 's/^trick 3: 6S 1S/trick 3: 6S T5/' examples/four.txt |
   refused "trick 3: player 1 played T5, but had to follow suit" encode
 refused "the code has a wrong, missing or extra letter" replay TAROT
+
+# A wrong command, and input or output that fails.
+
+usage='usage: dealcode encode < DEAL   prints the code of a typed deal
+       dealcode replay CODE     prints the hands, the play and the score
+       dealcode typed CODE      prints the deal as it would be typed'
+exits 2 "" "$usage"
+exits 2 "" "$usage" replay
+exits 2 "" "$usage" decode B
+exits 2 "" "$usage" encode B
+troubled "can't read the deal" encode < examples
+troubled "can't write the result" replay B >&-
 
 # Input that's far larger than any deal.
 
