@@ -1,36 +1,62 @@
 # Tarot Deal Codes
-A library for C programs that packs a whole French tarot deal, with its play, into about 66 letters:
+This library lets a card circle share memorable hands of French tarot. It turns a whole deal for three,
+four or five players, with every card that was played, into a code of about 66 letters. Anyone who has
+the code can get back the hands, a replay of the tricks and the score. A deal that breaks the rules
+gets no code, and the library says what was wrong.
 
-    CHLSNCJSTJNJXFEXHWEOFROMNWYPPTXMFLXBDFPKRTXZKXLFUYHLCYCGBIUSJEZISEO
+It's made to be called from a club's scoring program in C, which keeps the members and their results.
+A small command, `dealcode`, comes with it.
 
-It reads a typed deal for three, four or five players, checks it, and numbers each card among those
-that were legal, so a forced card takes no space. Decoding gives back the hands, a replay and the
-deal's score. Members and their running results are left to the caller.
-
-Many codes have more than 66 letters, and the limit is 100. Any A in front counts toward the 100, and
-spaces and dashes don't. **A code has to be kept whole.** One that's cut short by 1 to 10 letters shows
-another deal about 1 time in 2,600, and no check can tell.
-
-## Try it
-Build the library, and the small caller in hosts/c/dealcode.c:
+## From a deal to a code, and back
+Build the library and the command, from the top of this project. To ship the library, write `release`
+in place of `build`.
 ```sh
-stet build --lib c tarot.stet -o dist/c   # To ship it, write release in place of build.
+stet build --lib c tarot.stet -o dist/c
 cc -O2 -iquote dist/c hosts/c/dealcode.c dist/c/tarot_rt.c dist/c/libtarot.a -pthread -o dist/dealcode
-
-code=$(dist/dealcode encode < examples/four.txt)
-dist/dealcode replay $code
-sed 's/6S 1S/6S T5/' examples/four.txt | dist/dealcode encode
 ```
-The replay lists the hands, and then the tricks. `>` marks the lead, and `*` the only legal card.
-```text
+
+`dealcode encode` reads a typed deal from its standard input, checks it, and prints its code.
+examples/ has a typed deal for each size of table.
+```console
+$ dist/dealcode encode < examples/four.txt
+CHLSNCJSTJNJXFEXHWEOFROMNWYPPTXMFLXBDFPKRTXZKXLFUYHLCYCGBIUSJEZISEO
+```
+
+`dealcode replay` prints a code's hands, its tricks and its score, with the working.
+```console
+$ code=CHLSNCJSTJNJXFEXHWEOFROMNWYPPTXMFLXBDFPKRTXZKXLFUYHLCYCGBIUSJEZISEO
+$ dist/dealcode replay $code
+Player 1 dealt. Player 3 took a garde.
+
+Player 1  1S | 3H 7H JH | 1D 3D 4D 5D JD ND | 3C 6C 7C | T3 T5 T7 T15 | EX
+Player 2  2S JS KS | 4H 8H 9H 10H | 2D 6D | 1C 2C 4C 10C | T6 T10 T16 T19 T21
+Player 3  3S 9S | 1H 5H NH QH | 7D 10D QD | 8C QC | T1 T2 T4 T8 T17 T18 T20
+Player 4  4S 5S 6S 8S NS QS | 2H KH | 8D 9D | 5C JC NC KC | T9 T11 T12 T14
+Dog       7S 10S | 6H | KD | 9C | T13
+Discard   9S | 5H 6H NH QH | 8C
+
 Trick     Player 1  Player 2  Player 3  Player 4  Won by
 1          T15      >T6        T8        T9       player 1
 2         >3C        10C       QC        KC       player 4
 3          1S        KS        3S       >6S       player 2
 4          T3       >T10       T13       T14*     player 4
-```
-It ends with the score, and how that was worked out.
-```text
+5          6C        1C        9C*      >JC       player 4
+6          T5        2S        7S       >QS       player 1
+7         >3H        10H       1H*       KH       player 4
+8          EX        T16       T17      >T11      player 3
+9          1D        2D       >QD        8D       player 3
+10         T7*       T19      >T4        T12*     player 2
+11         7H       >8H        T1        2H*      player 3
+12         ND        6D*      >7D        9D*      player 1
+13        >7C        2C        T2        5C       player 3
+14         JD        T21*     >10D       4S       player 2
+15         JH*      >4H        T18       5S       player 3
+16         3D        4C       >KD        8S       player 3
+17         4D        9H       >T20       NS       player 3
+18         5D*       JS*      >10S*      NC*      player 2
+
+> led    * the only legal card
+
 The taker's side has 36 points, and the defenders have 55 points.
 With 1 oudler, it needed 51, so the contract is lost by 15.
 
@@ -42,10 +68,33 @@ Value           -80
 
 Scores: +80 +80 -240 +80
 ```
-The last command is refused, with `trick 3: player 1 played T5, but had to follow suit`.
+
+`dealcode typed` prints a code's deal as it would be typed, so that it can be edited or encoded again.
+```console
+$ dist/dealcode typed $code | head -n 4
+dealer: 1
+taker: 3
+contract: garde
+hand 1: 1S 3H 7H JH 1D 3D 4D 5D JD ND 3C 6C 7C T3 T5 T7 T15 EX
+$ dist/dealcode typed $code | dist/dealcode encode
+CHLSNCJSTJNJXFEXHWEOFROMNWYPPTXMFLXBDFPKRTXZKXLFUYHLCYCGBIUSJEZISEO
+```
+
+An illegal play is refused with its trick and the duty that it broke. Here player 1 trumps a spade,
+while still holding one.
+```console
+$ sed 's/6S 1S/6S T5/' examples/four.txt | dist/dealcode encode
+trick 3: player 1 played T5, but had to follow suit
+```
+
+| Exit status | What it means |
+|-|-|
+| 0 | The command printed its answer. |
+| 1 | The deal or the code was refused, and the reason is on standard error. |
+| 2 | The arguments were wrong, or the input couldn't be read, or the output couldn't be written. Standard error has the usage or the reason. |
 
 ## Typing a deal
-examples/ has a deal for each size of table. Players are numbered from 1, in the order of play.
+A typed deal has a line for each of its parts. Players are numbered from 1, in the order of play.
 
 | Line | What it says |
 |-|-|
@@ -62,31 +111,60 @@ examples/ has a deal for each size of table. Players are numbered from 1, in the
 
 A card is `1` to `10`, `J`, `N` (knight), `Q` or `K`, and then `S`, `H`, `D` or `C`. The trumps are
 `T1` to `T21`, and the Excuse is `EX`. Case doesn't matter, commas may go between cards, and `#`
-begins a comment. In a code, case, white space and hyphens don't matter.
+begins a comment.
 
-Text may come from a word processor or an e-mail, in UTF-8. Its no-break, thin and narrow no-break
-spaces (U+00A0, U+2009 and U+202F) count as plain spaces, and in a code, its dashes (U+2010 to U+2014)
-count as hyphens. Anything else outside ASCII is refused, except in a comment, which may be in any
-encoding, and for a byte order mark at the start of a deal.
+A deal may come from a word processor or an e-mail, in UTF-8. Its no-break, thin and narrow no-break
+spaces (U+00A0, U+2009 and U+202F) count as plain spaces. Anything else outside ASCII is refused, except
+in a comment, which may be in any encoding, and for a byte order mark at the start.
 
 A typed deal may have 65,536 bytes at most, comments included. A longer text is refused as unreadable,
 whatever it holds. That's the only case in which a legal deal is refused.
 
-## A D copied as an O
-A handwritten D looks like an O. If a code fails its check, and changing one D to an O or one O to a D
-makes it a deal's code, it's decoded as that deal. The replay's text then begins with one more line:
-```text
+## Keeping and copying a code
+**A code has to be kept whole,** since one that's cut short can show another deal, and no check can
+tell. Many codes have more than 66 letters, and the limit is 100. Any A in front counts toward the 100,
+and spaces and dashes don't.
+
+In a code, case, white space and hyphens don't matter. Nor do the word processor's spaces that are
+listed above, or its dashes (U+2010 to U+2014). Any other character but a letter from A to Z is refused.
+
+Each code has a check built in, which catches any one wrong letter, and any swap of two neighbors.
+Such a code is refused with `the code has a wrong, missing or extra letter`, unless it's put right as
+follows.
+
+### A D copied as an O
+A handwritten D looks like an O, and copying either as the other is called a *slip* here. If a code
+fails its check, and undoing one slip makes it a deal's code, it's decoded as that deal. The replay then
+begins with one more line, which names the right letter.
+```console
+$ dist/dealcode replay $(echo $code | sed 's/O/D/') | head -n 2
 Letter 20 of the code was read as O.
+Player 1 dealt. Player 3 took a garde.
 ```
-That names the right letter. Its number counts the letters as given, from 1, with any A at the start but
-without spaces and dashes. The rest of the text, the deal, its typed form and its score are those of the
-right code. No other letter is ever changed, nor more than one, and the digit 0 isn't taken for an O.
+The number counts the letters as given, from 1, with any A at the start but without spaces and dashes.
+The rest of the replay, the deal, its typed form and its score are those of the right code.
 `dealcode typed` writes that line to standard error, so that what it prints can still be encoded.
 
-A D or an O isn't put right if swapping two neighbors, or changing two of the given letters between D and
-O, would also make a deal's code. A guess could show the wrong deal, so it's refused like any other typo,
-with `the code has a wrong, missing or extra letter`. That happens to about 1 single slip in 180.
-Two slips are never put right, and never show another deal. Three or more can still show another deal.
+No other letter is ever changed, nor more than one, and the digit 0 isn't taken for an O. A code whose
+only mistakes are two slips is always refused, like any other typo. So is one with a single slip, if
+swapping two neighbors or undoing two slips would also make a deal's code, since a guess could show the
+wrong deal. That happens to about 1 single slip in 180.
+
+### Mistakes that can show another deal
+Missing or extra letters can show some other legal deal. So can three or more wrong letters, or two that
+aren't both slips. That deal comes either with no warning, or as if a slip had been put right, so the
+line about a changed letter doesn't prove that it's the deal that was meant.
+
+| The mistake | How often it shows another deal, roughly |
+|-|-|
+| A missing letter | 1 in 4,000 |
+| An extra letter | 1 in 7,000 |
+| The last 1 to 10 letters cut off | 1 in 2,600 |
+| Three slips | 1 in 3,500 |
+| Four slips | 1 in 1,400 |
+| Two wrong letters, anywhere | 1 in 2,300 |
+| Two wrong letters, six places apart | 1 in 460 |
+| Two wrong letters, three places apart | 1 in 150 |
 
 ## The rules that are checked
 - A player follows suit, or else plays a trump. A trump has to beat those in the trick if the player
@@ -121,7 +199,7 @@ from petite to garde contre.
 Each defender scores minus the value, a partner scores the value, and the taker gets the balance.
 
 ## Calling it from C
-dist/c/tarot.h describes each struct, and hosts/c/ shows every call in use.
+The build writes dist/c/tarot.h, which describes each struct, and hosts/c/ shows every call in use.
 
 | Call | What it returns |
 |-|-|
@@ -134,22 +212,22 @@ dist/c/tarot.h describes each struct, and hosts/c/ shows every call in use.
 A `tarot_Score` has each step of the working, and each player's score, as whole numbers. So its card
 points are doubled, and a `taker_half_points` of 99 is 49.5 points.
 
-If a D or an O was put right, `changed_letter.is_some` is true, and its `value` is that letter's number.
+If a slip was put right, `changed_letter.is_some` is true, and its `value` is that letter's number.
 `tarot_encode_deal(&replay.deal)` then gives the code to keep. If you don't show the member the replay's
-`text`, still show its first line, as `dealcode typed` does.
+`text`, still show its first line.
 
 Texts have a size and no zero byte. Free results with `tarot_drop_Text`, `tarot_drop_Replay` and
-`tarot_drop_Refusal`. If you call from a thread of your own, give it 2 MB of stack. The limit on a
-typed deal is `tarot_max_typed_size`, so read just one byte more than that from a file, as dealcode does.
+`tarot_drop_Refusal`. If you call from a thread of your own, give it 2 MB of stack.
 
-The limit on a code is `tarot_max_code_letters`. Wherever you keep one, leave room for that many letters,
-and for a zero byte if you add one. A code as a member typed it may have spaces and dashes besides, so
-pass all of it to `tarot_decode`.
+The limit on a typed deal is `tarot_max_typed_size`, so read just one byte more than that from a file,
+as dealcode does. The limit on a code is `tarot_max_code_letters`. Wherever you keep one, leave room for
+that many letters, and for a zero byte if you add one. A code as a member typed it may have spaces and
+dashes besides, so pass all of it to `tarot_decode`.
 
-A deal or a code may be any bytes. But a call aborts the program if it runs out of memory, or if a
-struct holds an impossible value, such as a 22 of trumps or an Excuse whose rank isn't 1. To carry on
-instead, make the call inside `tarot_TRY`. Its heap then owns the result, so **free the heap, and don't
-drop the result,** which would corrupt memory.
+A deal or a code may be any bytes. But a call aborts the program if it runs out of memory or stack, or
+if a struct holds an impossible value, such as a 22 of trumps or an Excuse whose rank isn't 1. To carry
+on instead, make the call inside `tarot_TRY`. Its heap then owns the result, so **free the heap, and
+don't drop the result,** which would corrupt memory.
 ```c
 tarot_Heap heap = {.limit = 4 << 20};  // This is enough for any typed deal or code.
 tarot_TextOrRefusal code;
@@ -158,86 +236,86 @@ tarot_free_heap(&heap);
 ```
 
 ## What's in a code
-Each choice is one digit of a large number, in a base that's the count of its legal options. From the
-lowest digit up, they're the count of players, the dealer, the taker, the contract, the slam, the dog,
-each hand, the call, the discard, each card played, and each player's handful. A set of cards is one
-choice among all such sets. A player's options for a handful are none, and then each size that they
-hold, so a deal without any has the code that it had before handfuls were kept.
+Each choice in a deal is one digit of a large number, in a base that's the count of its legal options.
+So a card that was the only legal choice takes no space. From the lowest digit up, the choices are the
+count of players, the dealer, the taker, the contract, the slam, the dog, each hand, the call, the
+discard, each card played, and each player's handful. A set of cards is one choice among all such sets.
+A player's options for a handful are none, and then each size that they hold, so a deal without any has
+the code that it had before handfuls were kept.
 
-The number is multiplied by the prime 17,573, has 1 added, and is written in base 26. That costs
-three letters, and catches any one wrong letter or swap of neighbors. Other mistakes sometimes show
-another deal:
+The number is multiplied by the prime 17,573, has 1 added, and is written in base 26. That's the code's
+check, and it costs three letters.
 
-| The mistake | How often it shows another deal, roughly |
+## What's proved
+Stet's compiler proves the following for every possible input. The rules of the game, the score and the
+typed form are each written a second time for that, apart from the code. A proof shows that the code
+agrees with those rules, and not that they're the ones that your table plays.
+
+When a deal is encoded:
+- **It gets a code if it's legal and played to the end, and only then.** That covers the seats, the
+  cards dealt, the call, the discard, the handfuls and every card played.
+- **An illegal play is named rightly.** If all was legal before the first lead, the refusal has the first
+  card that broke a duty, with its trick, its player and that duty. That covers who leads first, whose
+  turn it is, what each player still holds, and who wins a trick and so leads the next.
+- **A typed deal is read as it's written.** A text that's too long, or isn't in the form above, is refused
+  as unreadable. Any other gets the code or the refusal of the deal that it describes. Within the size
+  limit, a word processor's spaces change neither its code nor whether it gets one.
+- **A forced card takes no space.** Each card is numbered among exactly the legal ones, and a choice with
+  one option adds nothing.
+- **A code is never padded,** and never has more letters than the limit that the scoring program is given.
+
+When a code is decoded:
+- **The deal comes back.** Its code is never refused, and gives the same seats, contract, slam, call,
+  hands, dog, discard, handfuls and plays. Only the order of the handfuls, and of the cards within a
+  hand, the dog or the discard, can change.
+- **The deal is legal,** even if the code was made up, and has no handful that couldn't be held.
+- **The tricks are right.** The replay knows who played each card, whether it was forced, who the taker's
+  partner was, and who won each trick, even when the Excuse ends a slam.
+- **Every number of the score follows the rules above.** The two sides' points total 91, and neither is
+  negative. The players' scores total zero.
+
+When a code is copied:
+- **Its case, spaces and dashes don't change its deal.** With a word processor's in place of plain ones,
+  a code that was refused is still refused. Each of those counts as one character, when a refusal says
+  which character isn't a letter.
+- **It never shows another deal if its only mistake is one wrong letter, one swap of neighbors or two
+  slips.** A single slip is put right exactly when [the rule above](#a-d-copied-as-an-o) says so, and all
+  the rest are refused. Slips that are refused are reported as a typo.
+- **No letter is changed without the replay saying which,** both in its first line and to a caller in C.
+  The rest is the right code's replay. A right code has no letter changed and no line added.
+
+It's also proved that no call panics or runs forever, apart from the aborts that are described under
+"Calling it from C". The proofs trust the compiler, the claims of its standard library and the C that it
+generates.
+
+## What's only tested
+Much of this is tested against a plain model that plays random games.
+- The proofs are about the deal, the tricks and the score that a caller in C gets. Writing those out as
+  a replay's text or its typed form is only tested, apart from the line about a changed letter. So is
+  the name that `tarot_card_name` gives.
+- Which fault is named for an unreadable text, or for a deal that's wrong before the first lead, is only
+  tested. So are the trick at which a play stopped early, the wording of each message, and that a word
+  processor's spacing leaves a refusal the same.
+- All that dealcode itself does is only tested.
+- Tests check that old codes keep their meaning. They pin the codes of 2,003 deals without handfuls, and
+  of 500 more that may have some.
+- Tests check that 4 MB of memory is enough for any typed deal or code, and 1 KB to refuse a text that's
+  too long.
+- A test compares the 2 MB of stack with the compiler's own figure, and calls the library from threads of
+  that size.
+
+The rates on this page were measured once, on random deals, and no test checks them.
+
+## Working on the library
+`stet prove --thorough` checks the proofs, and `stet test --thorough --scripts` runs all the tests.
+NOTES.md has the rules that must always hold, and the finer points that this page leaves out.
+
+| Where | What's there |
 |-|-|
-| A missing letter | 1 in 4,000 |
-| An extra letter | 1 in 7,000 |
-| The last 1 to 10 letters cut off | 1 in 2,600 |
-| Three slips between D and O | 1 in 3,500 |
-| Four slips between D and O | 1 in 1,400 |
-| Two wrong letters, anywhere | 1 in 2,300 |
-| Two wrong letters, six places apart | 1 in 460 |
-| Two wrong letters, three places apart | 1 in 150 |
-
-## What's proved, and what's tested
-The rules of the game, the score and the typed form are each written a second time for the proofs,
-apart from the code. They're at the ends of src/deals.stet, src/duties.stet, src/play.stet,
-src/replay.stet, src/cards.stet and src/spacing.stet, and in src/scoring_rules.stet and
-src/typed_form.stet. A proof shows that the code agrees with them, and not that they're the rules that
-your table plays.
-
-These are proved, for every input. What they say of a deal or a score holds for the replay's `deal`,
-`tricks` and `score`. Writing those out, as its `text` and its `typed` form, is only tested.
-- **A deal comes back.** Its code is never refused, and gives the same seats, contract, slam, call,
-  handfuls and plays, and the same cards in each hand, the dog and the discard. Only the order of the
-  handfuls, and of the cards in a pile, changes.
-- **A deal gets a code if it's legal and played out, and only then.** That covers the seats, the cards
-  dealt, the call, the discard, the handfuls and the duties at each turn.
-- **After a legal setup, the first card that breaks a duty is refused** with its trick, player and duty.
-  The proof covers who leads first and what the taker holds after the discard. Each card leaves its
-  player's hand, the turn passes in order, and the best card's player leads next.
-- **A typed deal is read as it's written.** A text that's too long, or isn't in the typed form, is refused
-  as unreadable. Any other text gets the code or the refusal of the deal that it describes.
-- **A forced card takes no space.** Each played card is numbered among exactly the legal ones, and a
-  choice with one option leaves the number as it would be without it. A code is never padded.
-- **No code that's written has more letters than `tarot_max_code_letters`.**
-- **A deal's code with one wrong letter, or two different neighbors swapped, never shows another deal.**
-  A swap is always refused. So is a wrong letter, unless it's a D for an O or the reverse.
-- **One D for an O, or O for a D, is put right,** unless swapping two neighbors, or changing two letters
-  between D and O, would also make it a deal's code. Then it's refused as mistyped.
-- **A deal's code with two slips between D and O, and no other mistake, is always refused** as mistyped.
-- **No letter is changed without the replay saying which,** in `changed_letter` and in the first line of
-  its `text`. The rest is the right code's replay. A right code has no letter changed and no line added.
-- **A code shows the same deal in any case,** and with any ASCII spaces, tabs, line breaks and hyphens.
-- **A word processor's spacing changes no deal.** The spaces listed above may stand for plain ones in a
-  typed deal that stays within the size limit, and both the spaces and the dashes may in a code. What
-  was refused is still refused. Each counts as one character when a refusal says which character of a
-  code isn't a letter.
-- **Any code that's accepted shows a legal deal,** with no handful that couldn't be held. The replay's
-  `tricks` have each card, who played it and whether it was forced.
-- **A replay has the right `partner`, and the right `winner` for each trick,** even when the Excuse
-  ends a slam.
-- **Every number in a replay's `score` follows the rules above.**
-- **The sides' points total 91, and the players' scores total zero.** Neither side's points are negative.
-- **No call panics or runs forever.**
-
-The proofs stop here:
-- A call still aborts the program if memory or stack runs out, or if C passes an impossible struct.
-- Missing or extra letters can show some other legal deal. So can three or more wrong letters, or two that
-  aren't both slips between D and O. That comes either with no warning, or as if a D or an O had been
-  put right. So `Letter 20 of the code was read as O.` doesn't prove that it's the deal that was meant.
-- The compiler, the claims of its standard library and the C that it generates are trusted.
-
-The rest is only tested, much of it against a plain model that plays random games:
-- Which fault is named for an illegal setup or handful or an unreadable text, the trick at which a play
-  stopped early, and the wording of messages. That includes getting the same refusal with either spacing.
-- The name that `tarot_card_name` gives, a replay's `typed` form, and all of its `text` but the line
-  about a changed letter.
-- All that dealcode does, such as passing that line on.
-- How often a D for an O has to be refused, and how often a mistake shows another deal. Those rates
-  were measured once, on random deals, and no test checks them.
-- That old codes keep their meaning, and a deal without handfuls keeps its code. The codes of 2,003
-  such deals are pinned, and those of 500 more that may have handfuls.
-- That 4 MB of memory is enough for any typed deal or code, and 1 KB to refuse a text that's too long.
-- That 2 MB of stack is enough. test/hosts.sh compares that figure with the compiler's, and calls the
-  library from threads of that size. It also runs the other tests in C.
+| tarot.stet | The calls for C, and what's proved of each. |
+| promises.stet | What's proved of several calls together, such as that a deal comes back. |
+| src/ | The rest of the library, with each module's own tests. |
+| src/scoring_rules.stet, src/typed_form.stet | The score and the typed form, as they're written for the proofs. The other rules are at the ends of the files that carry them out, such as src/deals.stet and src/duties.stet. |
+| tarot.tests, test/ | The tests of the whole library, by subject. test/hosts.sh runs those in C, and dealcode. |
+| model.tests | The plain model that plays random games. |
+| hosts/c/ | dealcode, and the tests in C. |
