@@ -33,6 +33,15 @@ pub proof fn a_copy_shows_the_same_deal(code: [u8], copied: [u8]) {
   claim if decode(code) returns shown {
     decode(copied).deal == shown.deal and decode(copied).changed_letter == shown.changed_letter
   }
+
+  // The copy is the same deal's code, or has the same slip.
+  prove every deal: Deal {
+    if is_code_of(code, deal) { is_code_of(copied, deal) }
+  }
+
+  prove every deal: Deal, at: Size {
+    if is_slip_for(code, at, deal) { is_slip_for(copied, at, deal) }
+  }
 }
 
 // A word processor's space may stand for a plain one anywhere in a text that's within the limit.

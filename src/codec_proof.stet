@@ -307,6 +307,5 @@ proof fn handfuls_come_back(
     }
 
     handfuls_come_back(options[..last], earlier, choices[..last], [choices[last]] + later)
-    number.first_comes_back(choices[last], later)
   }
 }

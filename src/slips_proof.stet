@@ -48,8 +48,7 @@ pub proof fn swap_is_in_doubt(code: [u8], deal: Deal, given: [u8], at: Int) {
   claim is_in_doubt(given)
 
   codes.capitals_are_the_code(code, deal)
-  prove swapped(given, at) == letters.bare(code)
-  prove is_a_swapped_code(given)
+  prove swapped(given, at) == letters.bare(code)  // Swapping them back gives the deal's code.
 }
 
 pub proof fn two_slips_are_in_doubt(code: [u8], deal: Deal, given: [u8], first: Int, second: Int) {
@@ -58,7 +57,6 @@ pub proof fn two_slips_are_in_doubt(code: [u8], deal: Deal, given: [u8], first: 
 
   codes.capitals_are_the_code(code, deal)
   prove slipped(slipped(given, first), second) == letters.bare(code)
-  prove is_a_code_with_two_slips(given)
 }
 
 // No two codes that pass the check differ by just a D for an O and one wrong letter elsewhere. So
